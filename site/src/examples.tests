@@ -1,0 +1,19 @@
+import time
+import ./district { Valve }
+import ./tally { Reading, Tally }
+
+pub fn two_am() -> Moment {
+  time.parse("2027-01-08T02:00:00Z") else panic("that's a time")
+}
+
+// Returns a test in which these valves have been shut, each with the reading that followed it.
+pub fn stepped(start: Reading, steps: [(Valve, Reading)]) -> Tally {
+  var night = Tally()
+  expect night.record(start)
+  for (valve, reading) in steps {
+    expect night.shut(valve, two_am())
+    expect night.record(reading)
+  }
+
+  night
+}

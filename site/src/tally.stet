@@ -1,0 +1,181 @@
+// The record of one step test. It holds only what the technician entered, and scores.stet works
+// out the rest.
+import json { Json }
+import ./district { Valve }
+
+// Cubic metres an hour, as exact as the meter shows them.
+pub type Flow = Decimal(2)
+
+// The inlet meter has five digits.
+pub type Reading = Flow where 0 <= it <= 999.99
+
+// What one home is expected to use at night, in litres an hour.
+pub type HomeUse = Decimal(1)
+pub type Allowance = HomeUse where 0 <= it <= 9.9
+
+pub data Closure is Json { valve: Valve, shut_at: Moment, reopened_at: Moment? = none }
+
+pub fn Closure.is_shut(self) -> Bool { @reopened_at is none }
+
+// The first reading is the starting flow. Closure i comes between readings i and i + 1.
+pub type Tally {
+  pub readonly readings: List<Reading> = [],
+  pub readonly closures: List<Closure> = [],
+  pub readonly finished_at: Moment? = none,
+  pub readonly allowance: Allowance = 1.7,
+}
+  // Only the latest valve can be waiting for its reading.
+  claim @closures.size <= @readings.size <= @closures.size + 1
+  // No valve is counted twice.
+  // allow(slow-guard): There are only eight valves.
+  claim every later in 0..@closures.size {
+    every earlier in 0..later { @closures[earlier].valve != @closures[later].valve }
+  }
+  // A finished test has left no valve shut.
+  claim if @finished_at is not none {
+    every closure in @closures { closure.reopened_at is not none }
+  }
+
+pub Tally is Json
+
+pub fn Tally.new() -> Tally { Tally {} }
+
+pub fn Tally.is_started(self) -> Bool { not @readings.is_empty() }
+
+pub fn Tally.is_finished(self) -> Bool { @finished_at is not none }
+
+pub fn Tally.needs_reading(self) -> Bool { @readings.size == @closures.size }
+
+// Once a valve is open again, the meter no longer shows the effect of one step alone.
+pub fn Tally.is_stepping(self) -> Bool {
+  not @is_finished() and @closures.all(closure => closure.is_shut())
+}
+
+pub fn Tally.step_of(self, valve: Valve) -> Size? {
+  @closures.find_where(closure => closure.valve == valve)
+}
+
+pub fn Tally.shut_valves(self) -> List<Valve> {
+  claim result.size == shut_count(self)
+  claim every valve: Valve { result.has(valve) == is_shut(self, valve) }
+
+  @closures.filter(closure => closure.is_shut()).map(closure => closure.valve)
+}
+
+pub spec fn shut_count(tally: Tally) -> Int {
+  tally.closures.count(closure => closure.reopened_at is none)
+}
+
+spec fn is_shut(tally: Tally, valve: Valve) -> Bool {
+  any closure in tally.closures { closure.valve == valve and closure.reopened_at is none }
+}
+
+// Each change below returns false, and leaves the tally alone, if it isn't allowed just now.
+
+// A valve counts as shut from the moment it's tapped, before it has a reading.
+pub fn Tally.shut(edit self, valve: Valve, now: Moment) -> Bool {
+  claim result == old (@is_stepping() and not @needs_reading() and not is_shut(self, valve))
+  claim if result {
+    is_shut(self, valve) and shut_count(self) == old shut_count(self) + 1
+  }
+
+  claim result or identical(self, old self)
+  claim @readings == old @readings
+
+  if not @is_stepping() or @needs_reading() or @step_of(valve) is not none { return false }
+  @closures.push(Closure { valve, shut_at: now })
+  true
+}
+
+// A reading is kept as it was given, whether it falls or rises.
+pub fn Tally.record(edit self, reading: Reading) -> Bool {
+  claim result == old (@is_stepping() and @needs_reading())
+  claim if result { @readings == old @readings + [reading] } else { identical(self, old self) }
+  claim @closures == old @closures
+
+  if not @is_stepping() or not @needs_reading() { return false }
+  @readings.push(reading)
+  true
+}
+
+pub fn Tally.correct(edit self, index: Size, reading: Reading) -> Bool {
+  claim result == (index < @readings.size)
+  claim @readings.size == old @readings.size
+  claim every i in 0..@readings.size {
+    @readings[i] == if i == index { reading } else { (old @readings)[i] }
+  }
+
+  claim @closures == old @closures and @allowance == old @allowance
+
+  if index >= @readings.size { return false }
+  @readings[index] = reading
+  true
+}
+
+// Forgets the latest step and its reading, for a valve that was tapped by mistake.
+pub fn Tally.take_back(edit self, valve: Valve) -> Bool {
+  claim result == old (@is_stepping() and @closures.last()?.valve == valve)
+  claim if result { @closures == old @closures[..@closures.size - 1] }
+  claim if result { @readings == old @readings[..@closures.size] }
+  claim result or identical(self, old self)
+
+  if not @is_stepping() or @closures.last()?.valve != valve { return false }
+  @readings.truncate(@closures.size)
+  @closures.truncate(@closures.size - 1)
+  true
+}
+
+// A shut valve can always be reopened, in any order, even while it's waiting for its reading.
+pub fn Tally.reopen(edit self, valve: Valve, now: Moment) -> Bool {
+  claim result == old is_shut(self, valve)
+  claim every other: Valve {
+    is_shut(self, other) == (other != valve and is_shut(old self, other))
+  }
+
+  claim if result {
+    shut_count(self) == old shut_count(self) - 1
+  } else {
+    identical(self, old self)
+  }
+
+  claim @readings == old @readings
+
+  step = @step_of(valve) else return false
+  if not @closures[step].is_shut() { return false }
+  @closures[step].reopened_at = now
+  true
+}
+
+// Undoes a mistaken "reopened". If the test had finished, it no longer has.
+pub fn Tally.mark_still_shut(edit self, valve: Valve) -> Bool {
+  claim result == old (@step_of(valve) is not none and not is_shut(self, valve))
+  claim if result {
+    is_shut(self, valve) and shut_count(self) == old shut_count(self) + 1
+  }
+
+  claim result or identical(self, old self)
+  claim @readings == old @readings
+
+  step = @step_of(valve) else return false
+  if @closures[step].is_shut() { return false }
+  @finished_at = none
+  @closures[step].reopened_at = none
+  true
+}
+
+pub fn Tally.finish(edit self, now: Moment) -> Bool {
+  claim result == old (not @is_finished() and shut_count(self) == 0)
+  claim if result { @finished_at == now } else { identical(self, old self) }
+  claim @closures == old @closures and @readings == old @readings
+
+  if @is_finished() or @closures.any(closure => closure.is_shut()) { return false }
+  @finished_at = now
+  true
+}
+
+pub fn Tally.set_allowance(edit self, allowance: Allowance) { @allowance = allowance }
+
+// The harm to rule out is that she drives away while a home has no water.
+pub proof fn nobody_is_left_dry(tally: Tally, stretch: district.Stretch) {
+  claim if tally.is_finished() { stretch.has_water(tally.shut_valves()) }
+}
