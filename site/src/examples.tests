@@ -17,3 +17,10 @@ pub fn stepped(start: Reading, steps: [(Valve, Reading)]) -> Tally {
 
   night
 }
+
+// High Street has the largest drop, but Quarry Close loses far more for its length.
+pub fn whole_night() -> Tally {
+  stepped(4.20, [
+    (1, 4.10), (2, 3.30), (3, 3.15), (4, 2.95), (5, 2.85), (6, 2.60), (7, 2.37), (8, 0.05),
+  ])
+}

@@ -1,0 +1,117 @@
+// Shares the starting flow out among the stretches, and ranks them.
+import ./district { Stretch, Valve }
+import ./tally { Allowance, Closure, Flow, Reading, Tally }
+
+// There's a score for each reading. Most hold the drop from that reading to the next, and the last
+// holds the latest reading itself, which feeds whatever hasn't been cut off.
+pub data Score {
+  key step: Size,
+  // The valve that caused the drop. The last score has none.
+  valve: Valve?,
+  flow: Flow,
+  // A valve that's shut out of order may cut off several stretches, or none.
+  stretches: List<Stretch>,
+  allowance: Allowance,
+}
+
+pub fn Score.has_risen(self) -> Bool { @flow < 0 }
+
+pub fn Score.metres(self) -> Int { @stretches.sum(stretch => stretch.metres) }
+
+pub fn Score.homes(self) -> Int { @stretches.sum(stretch => stretch.homes) }
+
+// This and the next two are in litres an hour.
+pub fn Score.litres(self) -> Int { @flow.units * 10 }
+
+pub fn Score.home_use(self) -> Int { (@homes() * @allowance.units + 5) / 10 }
+
+pub fn Score.loss(self) -> Int { @litres() - @home_use() }
+
+pub fn Score.loss_per_km(self) -> Int {
+  if @metres() == 0 { 0 } else { (@loss() * 1000 + @metres() / 2).floor_div(@metres()) }
+}
+
+// Returns the stretches behind a valve that still have water. With no valve, that's all that do.
+fn supplied_through(valve: Valve?, already_shut: [Closure]) -> List<Stretch> {
+  shut = already_shut.map(closure => closure.valve)
+  supplied = Stretch.all.filter(stretch => stretch.has_water(shut))
+  through = valve else return supplied
+  supplied.filter(stretch => stretch.route.has(through))
+}
+
+pub fn score_at(night: Tally, step: Size) -> Score {
+  require step < night.readings.size
+  claim result.has_risen()
+    == (step + 1 < night.readings.size and night.readings[step + 1] > night.readings[step])
+
+  is_last = step + 1 == night.readings.size
+  flow_after: Flow = if is_last { 0 } else { night.readings[step + 1] }
+  valve: Valve? = if is_last { none } else { night.closures[step].valve }
+  Score {
+    step,
+    valve,
+    flow: night.readings[step] - flow_after,
+    stretches: supplied_through(valve, night.closures[..step]),
+    allowance: night.allowance,
+  }
+}
+
+pub fn all_scores(night: Tally) -> List<Score> {
+  claim result.size == night.readings.size
+  claim every step in 0..result.size { result[step] == score_at(night, step) }
+
+  List.filled_by(night.readings.size, step => score_at(night, step))
+}
+
+// A rise counts as a drop below zero, so the total still balances.
+pub fn total_drop(night: Tally) -> Flow {
+  claim if night.readings.last() is some(latest) { result + latest == night.readings[0] }
+
+  var total: Flow = 0
+  for reading in 1..night.readings.size { total += score_at(night, reading - 1).flow }
+  total
+}
+
+// Returns the scores that have some pipe to their name, with the worst first.
+pub fn ranking(night: Tally) -> List<Score> {
+  claim is_permutation(result, all_scores(night).filter(score => not score.stretches.is_empty()))
+  claim every i in 1..result.size { result[i - 1].loss_per_km() >= result[i].loss_per_km() }
+
+  var ranked = all_scores(night).filter(score => not score.stretches.is_empty())
+  ranked.sort_by(score => -score.loss_per_km())
+  ranked
+}
+
+pub proof fn a_correction_changes_only_its_neighbors(
+  night: Tally,
+  index: Size,
+  reading: Reading,
+  step: Size,
+) {
+  require step < night.readings.size and step != index and step != index - 1
+  claim score_at(corrected(night, index, reading), step) == score_at(night, step)
+}
+
+spec fn corrected(night: Tally, index: Size, reading: Reading) -> Tally {
+  var changed = night
+  _ = changed.correct(index, reading)
+  changed
+}
+
+// One harm is to send her to a street that had no water to lose.
+pub proof fn a_dry_stretch_is_never_blamed(
+  night: Tally,
+  earlier: Size,
+  step: Size,
+  stretch: Stretch,
+) {
+  require earlier < step < night.readings.size
+  require stretch.route.has(night.closures[earlier].valve)
+  claim not score_at(night, step).stretches.has(stretch)
+}
+
+// Another is to blame a street that the valve doesn't feed.
+pub proof fn a_drop_stays_behind_its_valve(night: Tally, step: Size, stretch: Stretch) {
+  require step + 1 < night.readings.size and score_at(night, step).stretches.has(stretch)
+  claim stretch.route.has(night.closures[step].valve)
+}
