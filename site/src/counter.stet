@@ -1,0 +1,26 @@
+import widgets/relative_time { RelativeTime }
+import ./district
+import ./state
+
+// The count of shut valves, which is the largest figure on every screen.
+pub view Counter() {
+  live count = state.shut_valves.size
+
+  <header class.any-shut={@count > 0}>
+    <p class="count" role="status">
+      <strong>"{@count}"</strong>
+      <span>
+        if @count == 1 { " valve shut" } else { " valves shut" }
+      </span>
+    </p>
+    <h1>"{district.name} step test"</h1>
+    <p class="supply">
+      if state.night.closures.first_where(closure => closure.is_shut()) is some(oldest) {
+        <span>"{district.homes_without_water(state.shut_valves)} homes without water"</span>
+        <span>"Valve {oldest.valve} shut " <RelativeTime at={oldest.shut_at} is_past={true}/></span>
+      } else {
+        <span>"Every home has water"</span>
+      }
+    </p>
+  </header>
+}

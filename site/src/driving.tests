@@ -1,0 +1,37 @@
+// Steps that the page tests share.
+import test_tabs { BrowserTab, css, open_tab, wait }
+
+// Taps, and then pauses as a person would.
+pub fn tap(tab: BrowserTab, target: Str) {
+  tab.click(target)
+  wait(400ms)
+}
+
+pub fn tap_valve(tab: BrowserTab, valve: Int) { tap(tab, css("#valve-{valve}")) }
+
+pub fn key_in(tab: BrowserTab, flow: Str) {
+  for key in flow.chars { tab.click(css(".keys button", text: "{key}")) }
+}
+
+pub fn enter(tab: BrowserTab, flow: Str) {
+  key_in(tab, flow)
+  tap(tab, "Save reading")
+}
+
+pub fn step(tab: BrowserTab, valve: Int, flow: Str) {
+  tap_valve(tab, valve)
+  enter(tab, flow)
+}
+
+// Opens the page and enters the starting flow. Each later flow follows the next valve in order.
+pub fn open_with(flows: [Str]) -> BrowserTab {
+  tab = open_tab("/")
+  tap(tab, "Start the test")
+  enter(tab, flows[0])
+  for valve in 1..flows.size { step(tab, valve, flows[valve]) }
+  tab
+}
+
+pub fn shown(tab: BrowserTab, selector: Str) -> List<Text> { tab.texts(css(selector)) }
+
+pub fn shut_count(tab: BrowserTab) -> Text { shown(tab, ".count strong").join("") }

@@ -1,0 +1,86 @@
+import icons { Icon }
+import ./state
+import ./tally { Reading }
+import ./typing
+import ./words
+
+const keys: List<Text> = ["1", "2", "3", "4", "5", "6", "7", "8", "9", ".", "0"]
+
+// Takes the reading with this index, which is either the next one or one to correct.
+pub view Keypad(index: Size) {
+  var typed = ""
+  live reading = typing.reading_of(@typed)
+  live is_new = index == state.night.readings.size
+
+  fn save() { state.save_reading(index, @reading else return) }
+
+  fn press_key(event: KeyEvent) {
+    match event.key {
+      "Backspace" => @typed = typing.without_last_key(@typed)
+      "Escape" => state.close_keypad()
+      else => @typed = typing.with_key(@typed, event.key)
+    }
+  }
+
+  <section class="screen" aria-label="Keypad" on.keydown={press_key(event)}>
+    <div class="heading">
+      <div>
+        <h2>{words.reading_name(state.night, index)}</h2>
+        <p class="quiet"><Context index={index}/></p>
+      </div>
+      <button class="big" aria-label="Close the keypad" on.click={state.close_keypad()}>
+        <Icon name={icons.x}/>
+      </button>
+    </div>
+    <div
+      class="meter"
+      role="group"
+      aria-label="Flow"
+      tabindex="0"
+      autofocus
+      on.keydown.enter={save()}
+    >
+      <output class.blank={@typed.is_empty()}>
+        if @typed.is_empty() { "–.––" } else { {@typed} }
+      </output>
+      <span class="quiet">"m³/h"</span>
+      if @reading is some(reading) { <Preview index={index} reading={reading}/> }
+    </div>
+    <div class="keys">
+      for key in keys {
+        <button class="big" on.click={@typed = typing.with_key(@typed, key)}>{key}</button>
+      }
+      <button class="big" aria-label="Delete" on.click={@typed = typing.without_last_key(@typed)}>
+        <Icon name={icons.delete}/>
+      </button>
+    </div>
+    <div class="actions">
+      if @is_new and state.night.closures.last() is some(latest) {
+        <button class="big" on.click={state.ask_to_take_back(latest.valve)}>"Wrong valve"</button>
+      }
+      <button class="big primary" disabled={@reading is none} on.click={save()}>
+        "Save reading"
+      </button>
+    </div>
+  </section>
+}
+
+view Context(index: Size) {
+  if state.night.readings.get(index) is some(recorded) {
+    "Correcting {recorded} m³/h"
+  } else if state.night.readings.last() is some(latest) {
+    "The last reading was {latest} m³/h"
+  } else {
+    "Read the meter with every valve open"
+  }
+}
+
+// Shows the drop before it's saved, which is when a missed decimal point is easiest to notice.
+view Preview(index: Size, reading: Reading) {
+  before = state.night.readings.get(index - 1) else return
+
+  <p class="preview" class.risen={reading > before}>
+    if reading > before { <Icon name={icons.flag}/> }
+    {words.change(before - reading)}
+  </p>
+}

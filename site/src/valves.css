@@ -1,0 +1,14 @@
+.valves { display: grid; grid-template-columns: repeat(4, minmax(0, 1fr)); gap: 0.5rem; }
+
+button.valve {
+  flex-direction: column;
+  gap: 0.125rem;
+  padding: 0.375rem 0.125rem;
+  border: 2px solid transparent;
+}
+
+.valve strong { font-size: 1.875rem; line-height: 1; }
+.valve .street { display: grid; align-items: center; width: min-content; height: 2.2em; font-size: 0.875rem; font-weight: 500; line-height: 1.1; }
+.valve small { color: inherit; font-size: 0.6875rem; letter-spacing: 0.06em; text-transform: uppercase; }
+.valve.open small { color: var(--quiet); }
+button.valve.shut { background: var(--shut); color: var(--night); }
