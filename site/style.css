@@ -60,3 +60,7 @@ dialog { background: var(--surface); color: var(--ink); }
 dialog::backdrop { background: linear-gradient(transparent 7rem, #000b 9rem); backdrop-filter: none; }
 dialog.confirm { margin-block: auto 1rem; border: 1px solid var(--line); }
 .confirm-buttons { display: grid; grid-template-columns: 1fr 1fr; gap: 0.75rem; }
+dialog.confirm p { margin-top: 0.5rem; }
+
+.toasts { --toasts-inset: 8rem 0.75rem auto auto; }
+.toast { background: var(--raised); color: var(--ink); font-size: 1.0625rem; }

@@ -1,4 +1,5 @@
 import widgets/dialog
+import widgets/toasts
 import ./counter { Counter }
 import ./keypad { Keypad }
 import ./state
@@ -11,5 +12,6 @@ view Page() {
       if state.keypad is some(index) { <Keypad key={index} index={index}/> } else { <Valves/> }
     </main>
     <dialog.ConfirmDialog/>
+    <toasts.ToastList/>
   </div>
 }

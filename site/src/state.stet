@@ -1,16 +1,22 @@
 // The test that's under way, and what each tap does to it.
 import storage
 import widgets/dialog
+import widgets/toasts
 import ./district { Valve }
 import ./notebook { Notebook }
+import ./progress { next_valve, stage_of, position_of }
 import ./tally { Reading }
 
 // The `:unsent` area outlasts a killed browser, which mustn't forget a shut valve.
 live saved =
-  storage.slot("step-test", Notebook {}, area: :unsent, on.outside_change: close_keypad())
+  storage.slot("step-test", Notebook {}, area: :unsent, on.outside_change: reset_screen())
 
 pub live night = @saved.value.current
 pub live shut_valves = @night.shut_valves()
+pub live stage = stage_of(@night, @chose_to_reopen)
+pub live suggested_valve = next_valve(@night, @stage)
+
+var chose_to_reopen = false
 
 // The index of the reading that the keypad is open for.
 pub var keypad: Size? = none
@@ -33,6 +39,12 @@ pub fn close_keypad() {
   settle()
 }
 
+// What she was in the middle of may no longer apply, as when another tab has changed the test.
+fn reset_screen() {
+  @chose_to_reopen = false
+  close_keypad()
+}
+
 pub fn save_reading(index: Size, reading: Reading) {
   if index < @night.readings.size {
     _ = @saved.change(it => it.current.correct(index, reading))
@@ -43,9 +55,67 @@ pub fn save_reading(index: Size, reading: Reading) {
   close_keypad()
 }
 
-pub fn shut(valve: Valve) {
+pub fn press_valve(valve: Valve) {
+  match (position_of(@night, valve), @stage) {
+    (:reopened, _) => ask_if_still_shut(valve)
+    (:shut, :reopening) => reopen(valve)
+    (:shut, _) => ask_if_reopened(valve)
+    (:open, :shutting) => shut(valve)
+    (:open, :unstarted) => refuse(valve, "Enter the starting flow first.")
+    (:open, :waiting(other)) => refuse(valve, "Enter the reading for valve {other} first.")
+    (:open, :reopening) => refuse(valve, "You're reopening now, so leave it open.")
+    (:open, :finished) => refuse(valve, "This test has finished.")
+  }
+}
+
+fn refuse(valve: Valve, reason: Str) {
+  toasts.show("Valve {valve} isn't counted as shut. {reason}")
+}
+
+fn shut(valve: Valve) {
   now = Clock.now()
   if @saved.change(it => it.current.shut(valve, now)) { open_keypad(@night.readings.size) }
+}
+
+fn reopen(valve: Valve) {
+  now = Clock.now()
+  _ = @saved.change(it => it.current.reopen(valve, now))
+  settle()
+}
+
+pub fn choose_to_reopen(is_chosen: Bool) {
+  @chose_to_reopen = is_chosen
+  settle()
+}
+
+pub fn finish() {
+  now = Clock.now()
+  if @saved.change(it => it.current.finish(now)) { choose_to_reopen(false) }
+}
+
+fn ask(question: Str, detail: Str, yes: Str, no: Str) -> Bool {
+  settle()
+  answer = await dialog.confirm(question, detail: detail, accept: yes, decline: no)
+  settle()
+  answer
+}
+
+action ask_if_reopened(valve: Valve) {
+  skip if running
+
+  detail = "Once a valve is reopened, this test takes no more readings."
+  if await ask("Have you reopened valve {valve}?", detail, "It's open", "Still shut") {
+    reopen(valve)
+  }
+}
+
+action ask_if_still_shut(valve: Valve) {
+  skip if running
+
+  detail = "It's marked as reopened. If that was a slip, it goes back in the count."
+  if await ask("Is valve {valve} still shut?", detail, "Still shut", "It's open") {
+    if @saved.change(it => it.current.mark_still_shut(valve)) { choose_to_reopen(true) }
+  }
 }
 
 pub action ask_to_take_back(valve: Valve) {
@@ -53,12 +123,7 @@ pub action ask_to_take_back(valve: Valve) {
 
   detail =
     "Only do this if valve {valve} is open. It leaves the count, along with any reading for it."
-  if await dialog.confirm(
-    "Take back valve {valve}?",
-    detail: detail,
-    accept: "It's open",
-    decline: "Keep it",
-  ) {
+  if await ask("Take back valve {valve}?", detail, "It's open", "Keep it") {
     _ = @saved.change(it => it.current.take_back(valve))
     close_keypad()
   }

@@ -12,3 +12,5 @@ button.valve {
 .valve small { color: inherit; font-size: 0.6875rem; letter-spacing: 0.06em; text-transform: uppercase; }
 .valve.open small { color: var(--quiet); }
 button.valve.shut { background: var(--shut); color: var(--night); }
+button.valve.reopened { background: #14352a; color: var(--reopened); }
+button.valve[aria-current="step"] { border-color: var(--night); box-shadow: 0 0 0 3px var(--ink); }

@@ -1,28 +1,80 @@
 import ./district { Valve }
+import ./progress { Stage, position_of }
 import ./state
 
 pub view Valves() {
-  <section class="screen">
-    if state.night.is_started() {
-      <h2>"Tap the valve you've just shut"</h2>
-      <div class="valves">
-        for valve in district.valves { <ValveButton valve={valve}/> }
-      </div>
-    }
-    if state.night.needs_reading() {
-      <button class="big primary" on.click={state.open_keypad(state.night.readings.size)}>
-        if state.night.is_started() { "Enter reading" } else { "Start the test" }
-      </button>
-    }
+  <section class="screen pad">
+    <h2>{prompt(state.stage, state.suggested_valve is not none)}</h2>
+    <div class="valves">
+      for valve in district.valves { <ValveButton valve={valve}/> }
+    </div>
+    <div class="actions"><Actions/></div>
   </section>
 }
 
-view ValveButton(valve: Valve) {
-  status: HtmlName = if state.shut_valves.has(valve) { "shut" } else { "open" }
+fn prompt(stage: Stage, has_more: Bool) -> Text {
+  match stage {
+    :unstarted => "Begin with every valve open"
+    :shutting if has_more => "Tap the valve you've just shut"
+    :shutting => "There's nothing left to cut off"
+    :waiting(valve) => "Valve {valve} needs its reading"
+    :reopening if has_more => "Tap each valve as you reopen it"
+    :reopening => "Every valve is open again"
+    :finished => "Finished, with every valve open"
+  }
+}
 
-  <button class="big valve {status}" id="valve-{valve}" on.click={state.shut(valve)}>
-    <strong><span class="sr-only">"Valve "</span>"{valve}"</strong>
-    <span class="street">{district.stretch_behind(valve).street}</span>
-    <small>{status}</small>
+view ValveButton(valve: Valve) {
+  position = position_of(state.night, valve)
+
+  <button
+    id="valve-{valve}"
+    class="big valve {position.name}"
+    aria-current={if state.suggested_valve == valve { "step" } else { "false" }}
+    on.click={state.press_valve(valve)}
+  >
+    <span class="sr-only">"Valve "</span>
+    <strong>"{valve} "</strong>
+    <span class="street">"{district.stretch_behind(valve).street} "</span>
+    <small>{position.name}</small>
+  </button>
+}
+
+view Actions() {
+  match state.stage {
+    :unstarted => <button class="big primary" on.click={state.open_keypad(0)}>
+      "Start the test"
+    </button>
+    :shutting if state.shut_valves.is_empty() => <button class="big" on.click={state.finish()}>
+      "Finish the test"
+    </button>
+    :shutting => <StartReopening is_next={state.suggested_valve is none}/>
+    :waiting(_) => {
+      <StartReopening is_next={false}/>
+      <button class="big primary" on.click={state.open_keypad(state.night.readings.size)}>
+        "Enter reading"
+      </button>
+    }
+    :reopening => {
+      if state.night.is_stepping() {
+        <button class="big" on.click={state.choose_to_reopen(false)}>"Keep testing"</button>
+      }
+      <Finish/>
+    }
+    :finished => {}
+  }
+}
+
+view StartReopening(is_next: Bool) {
+  <button class="big" class.primary={is_next} on.click={state.choose_to_reopen(true)}>
+    "Start reopening"
+  </button>
+}
+
+view Finish() {
+  left = state.shut_valves.size
+
+  <button class="big primary" disabled={left > 0} on.click={state.finish()}>
+    if left > 0 { "Reopen {left} to finish" } else { "Finish the test" }
   </button>
 }

@@ -1,0 +1,36 @@
+// Where she is in the night's work, and which valve comes next.
+import ./district { Valve }
+import ./tally { Tally }
+
+pub type Stage = unstarted | shutting | waiting(Valve) | reopening | finished
+
+pub fn stage_of(night: Tally, chose_to_reopen: Bool) -> Stage {
+  if not night.is_started() { return :unstarted }
+  if night.is_finished() { return :finished }
+  if chose_to_reopen or not night.is_stepping() { return :reopening }
+  if night.needs_reading() and night.closures.last() is some(latest) {
+    return :waiting(latest.valve)
+  }
+
+  :shutting
+}
+
+// Valves are shut from the far end, and reopened in the opposite order to how they were shut.
+pub fn next_valve(night: Tally, stage: Stage) -> Valve? {
+  shut = night.shut_valves()
+  match stage {
+    :shutting =>
+      district.valves.first_where(valve => district.stretch_behind(valve).has_water(shut))
+    :reopening => shut.last()
+    else => none
+  }
+}
+
+pub type Position = open | shut | reopened
+
+pub fn position_of(night: Tally, valve: Valve) -> Position {
+  claim (result == :shut) == night.shut_valves().has(valve)
+
+  step = night.step_of(valve) else return :open
+  if night.closures[step].is_shut() { :shut } else { :reopened }
+}

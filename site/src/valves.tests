@@ -1,0 +1,78 @@
+import test_tabs { css }
+import ./driving { enter, open_with, shown, shut_count, step, tap, tap_valve }
+
+with test_tabs
+
+const suggested = ".valve[aria-current=step] strong"
+
+test "the test finishes only when every shut valve is marked reopened" {
+  tab = open_with(["4.2", "4.1", "3.3", "3.15"])
+  expect shown(tab, suggested) == ["4"]
+  tap(tab, "Start reopening")
+  expect shown(tab, suggested) == ["3"]
+  expect tab.is_disabled("Reopen 3 to finish")
+  tap_valve(tab, 3)
+  tap_valve(tab, 1)
+  expect shown(tab, ".valve small")[..4] == ["reopened", "shut", "reopened", "open"]
+  expect shut_count(tab) == "1" and tab.is_visible("24 homes without water")
+  tab.reload()
+  expect tab.is_disabled("Reopen 1 to finish")
+  tap_valve(tab, 2)
+  tap(tab, "Finish the test")
+  expect shut_count(tab) == "0" and tab.is_visible("Finished, with every valve open")
+}
+
+test "a valve that was marked reopened by mistake goes back in the count, even after the finish" {
+  tab = open_with(["4.2", "4.1"])
+  tap(tab, "Start reopening")
+  tap_valve(tab, 1)
+  tap(tab, "Finish the test")
+  tap_valve(tab, 1)
+  tap(tab, "It's open")
+  expect shut_count(tab) == "0"
+  tap_valve(tab, 1)
+  tap(tab, "Still shut")
+  expect shut_count(tab) == "1" and tab.is_disabled("Reopen 1 to finish")
+}
+
+test "a stray tap on a shut valve doesn't reopen it" {
+  tab = open_with(["4.2", "4.1"])
+  tap_valve(tab, 1)
+  tap(tab, "Still shut")
+  expect shut_count(tab) == "1"
+  tap_valve(tab, 1)
+  tap(tab, "It's open")
+  expect shut_count(tab) == "0"
+}
+
+test "she can go back to testing until the first valve is reopened" {
+  tab = open_with(["4.2", "4.1"])
+  tap(tab, "Start reopening")
+  tap_valve(tab, 2)
+  expect tab.is_visible("Valve 2 isn't counted as shut. You're reopening now, so leave it open.")
+  tap(tab, "Keep testing")
+  step(tab, 2, "3.3")
+  tap(tab, "Start reopening")
+  tap_valve(tab, 2)
+  expect not tab.is_visible("Keep testing")
+}
+
+test "if a reading never comes, she can't go on, but can still reopen and finish" {
+  tab = open_with(["4.2"])
+  tap_valve(tab, 1)
+  tap(tab, "Close the keypad")
+  tap_valve(tab, 2)
+  expect tab.is_visible("Valve 2 isn't counted as shut. Enter the reading for valve 1 first.")
+  tap(tab, "Start reopening")
+  tap_valve(tab, 1)
+  tap(tab, "Finish the test")
+  expect tab.is_visible("Finished, with every valve open")
+}
+
+test "a valve that's already dry isn't suggested" {
+  tab = open_with(["4.2"])
+  step(tab, 3, "3.15")
+  expect shown(tab, suggested) == ["4"]
+  step(tab, 8, "0.05")
+  expect shown(tab, suggested).is_empty() and tab.is_visible("There's nothing left to cut off")
+}
