@@ -29,6 +29,7 @@ h1, h2, h3, p, ol, ul, dl, dd, figure { margin: 0; }
 ol, ul { padding: 0; list-style: none; }
 h2 { font-size: 1.1875rem; line-height: 1.25; }
 .quiet { color: var(--quiet); }
+.flagged { display: flex; align-items: center; gap: 0.375rem; color: var(--risen); font-weight: 600; }
 
 button.big, .confirm-buttons button {
   min-height: var(--thumb);
@@ -48,6 +49,8 @@ button.big, .confirm-buttons button {
 
 button.big.primary, .confirm-buttons button.primary { background: var(--water); color: var(--night); }
 button.big:disabled, button.big.primary:disabled { background: var(--surface); color: var(--quiet); opacity: 1; }
+button.big.square { flex: none; width: var(--thumb); }
+button.big svg { width: 1.75rem; height: 1.75rem; }
 button:active:enabled { filter: brightness(1.25); }
 
 .screen { display: flex; flex: 1; flex-direction: column; gap: 0.625rem; }

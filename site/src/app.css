@@ -1,3 +1,29 @@
 .app { display: flex; flex-direction: column; min-height: 100dvh; max-width: 36rem; margin: auto; background: var(--night); color: var(--ink); }
 .settling, .settling :global(*) { pointer-events: none; }
-main { display: flex; flex: 1; flex-direction: column; padding: 0.75rem; }
+main { display: flex; flex: 1; flex-direction: column; gap: 0.625rem; padding: 0.75rem; }
+
+.tab-bar {
+  position: sticky;
+  bottom: 0;
+  display: flex;
+  gap: 0;
+  margin: 0 -0.75rem -0.75rem;
+  border: 0;
+  border-top: 1px solid var(--line);
+  box-shadow: none;
+  background: var(--night);
+}
+
+.tab-bar :global([role="tab"]) {
+  flex: 1;
+  justify-content: center;
+  height: 3.75rem;
+  margin: 0;
+  border: 0;
+  border-radius: 0;
+  color: var(--quiet);
+  font-size: 1.0625rem;
+  font-weight: 600;
+}
+
+.tab-bar :global([aria-selected="true"]) { box-shadow: inset 0 3px var(--water); color: var(--water); }

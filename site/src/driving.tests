@@ -35,3 +35,8 @@ pub fn open_with(flows: [Str]) -> BrowserTab {
 pub fn shown(tab: BrowserTab, selector: Str) -> List<Text> { tab.texts(css(selector)) }
 
 pub fn shut_count(tab: BrowserTab) -> Text { shown(tab, ".count strong").join("") }
+
+// These are the readings of `examples.whole_night`.
+pub fn open_whole_night() -> BrowserTab {
+  open_with(["4.2", "4.1", "3.3", "3.15", "2.95", "2.85", "2.6", "2.37", "0.05"])
+}

@@ -1,6 +1,5 @@
 .heading { display: flex; align-items: center; justify-content: space-between; gap: 0.5rem; }
 .heading h2 { font-size: 1.5rem; }
-.heading button.big { flex: none; width: var(--thumb); font-size: 1.5rem; }
 
 .meter {
   display: flex;
@@ -20,4 +19,3 @@ output.blank { color: var(--line); }
 .preview.risen { color: var(--risen); }
 .keys { display: grid; flex: 1; grid-template-columns: repeat(3, 1fr); gap: 0.5rem; }
 .keys button.big { min-height: 3.5rem; font-size: 2rem; font-weight: 500; }
-button :global(svg) { width: 1.75rem; height: 1.75rem; }

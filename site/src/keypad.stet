@@ -28,7 +28,7 @@ pub view Keypad(index: Size) {
         <h2>{words.reading_name(state.night, index)}</h2>
         <p class="quiet"><Context index={index}/></p>
       </div>
-      <button class="big" aria-label="Close the keypad" on.click={state.close_keypad()}>
+      <button class="big square" aria-label="Close the keypad" on.click={state.close_keypad()}>
         <Icon name={icons.x}/>
       </button>
     </div>

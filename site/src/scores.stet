@@ -16,6 +16,9 @@ pub data Score {
 
 pub fn Score.has_risen(self) -> Bool { @flow < 0 }
 
+// Whether this is what's left on supply, and more valves could still divide it.
+pub fn Score.is_untested(self) -> Bool { @valve is none and @stretches.size > 1 }
+
 pub fn Score.metres(self) -> Int { @stretches.sum(stretch => stretch.metres) }
 
 pub fn Score.homes(self) -> Int { @stretches.sum(stretch => stretch.homes) }

@@ -5,7 +5,7 @@ import widgets/toasts
 import ./district { Valve }
 import ./notebook { Notebook }
 import ./progress { next_valve, stage_of, position_of }
-import ./tally { Reading }
+import ./tally { Allowance, Reading }
 
 // The `:unsent` area outlasts a killed browser, which mustn't forget a shut valve.
 live saved =
@@ -53,6 +53,10 @@ pub fn save_reading(index: Size, reading: Reading) {
   }
 
   close_keypad()
+}
+
+pub fn set_allowance(allowance: Allowance) {
+  @saved.change(it => it.current.set_allowance(allowance))
 }
 
 pub fn press_valve(valve: Valve) {

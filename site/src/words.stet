@@ -1,4 +1,6 @@
 // Wording that several views share.
+import ./advice
+import ./scores { Score }
 import ./tally { Flow, Tally }
 
 pub fn reading_name(night: Tally, index: Size) -> Text {
@@ -8,4 +10,54 @@ pub fn reading_name(night: Tally, index: Size) -> Text {
 
 pub fn change(drop: Flow) -> Text {
   if drop > 0 { "Down {drop}" } else if drop < 0 { "Rose {drop.abs()}" } else { "No change" }
+}
+
+pub fn figure(number: Int) -> Text { number.with_commas().replace("-", "−") }
+
+// Several stretches go by the one that's nearest the meter, which is listed last.
+pub fn place(score: Score) -> Text {
+  if score.is_untested() { return "{score.stretches.size} stretches not cut off" }
+  match score.stretches.reversed() {
+    [] => "Already cut off"
+    [only] => only.street
+    [nearest, other] => "{nearest.street} and {other.street}"
+    [nearest, ..] => "{nearest.street} and {score.stretches.size - 1} beyond it"
+  }
+}
+
+pub data Verdict { headline: Text, detail: Text, warning: Text? = none }
+
+pub fn verdict(night: Tally) -> Verdict {
+  match advice.advise(night) {
+    :too_early => Verdict {
+      headline: "Nothing scored yet",
+      detail: "Begin at the far end, with valve 1.",
+    }
+    :no_loss => Verdict {
+      headline: "No sign of a leak",
+      detail: "The homes' allowance covers the flow.",
+    }
+    :listen(score) => Verdict {
+      headline: "Listen on {place(score)}",
+      detail: "Losing {figure(score.loss())} L/h along {figure(score.metres())} m of main.",
+      warning: rise_warning(night, score),
+    }
+    :not_cut_off(score) => Verdict {
+      headline: if night.is_stepping() {
+        "The worst is still ahead"
+      } else {
+        "The worst wasn't reached"
+      },
+      detail: "{figure(score.loss())} L/h is lost in the {place(score)}.",
+      warning: rise_warning(night, score),
+    }
+  }
+}
+
+fn rise_warning(night: Tally, score: Score) -> Text? {
+  if advice.follows_a_rise(night, score) {
+    "This follows a rise, so it may be overstated."
+  } else {
+    none
+  }
 }

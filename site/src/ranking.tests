@@ -1,0 +1,62 @@
+import test_tabs { css }
+import ./driving { open_whole_night, open_with, shown, step, tap, tap_valve }
+
+with test_tabs
+
+const verdict = ".verdict h2, .verdict p"
+
+test "the ranking shows each stretch's loss for its length, and how it was worked out" {
+  tab = open_whole_night()
+  expect shown(tab, verdict) == ["Listen on Quarry Close", "Losing 759 L/h along 180 m of main."]
+  tap(tab, "Ranking")
+  expect shown(tab, ".score h3") == [
+    "Quarry Close", "High Street", "Orchard Way", "Church Street", "Larkfield", "Beacon Hill",
+    "Tower Road", "Mill Lane", "Wharf Side",
+  ]
+  expect shown(tab, ".score strong")
+    == ["4,217", "2,523", "163", "140", "83", "82", "77", "58", "26"]
+  expect shown(tab, ".rank")[..4] == ["1st", "2nd", "3rd", "4th"]
+  expect shown(tab, ".working")[1] == "2,320 L/h, less 201 for 118 homes, over 840 m"
+  expect tab.count(css(`.score:nth-child(2) .bar [style*="59%"]`)) == 1
+}
+
+test "she isn't sent to listen while the mains that are still on lose more" {
+  tab = open_with(["4.2", "4.1"])
+  expect shown(tab, verdict)
+    == ["The worst is still ahead", "3,145 L/h is lost in the 8 stretches not cut off."]
+  tap(tab, "Start reopening")
+  tap_valve(tab, 1)
+  expect shown(tab, verdict)[0] == "The worst wasn't reached"
+}
+
+test "stretches that one valve cut off together are named together" {
+  tab = open_with(["4.2"])
+  step(tab, 3, "1")
+  expect shown(tab, verdict)
+    == ["Listen on Beacon Hill and 2 beyond it", "Losing 2,991 L/h along 1,160 m of main."]
+}
+
+test "a rise is flagged, and casts doubt on the drop after it" {
+  tab = open_with(["2", "2.5", "1.8"])
+  expect shown(tab, verdict) == [
+    "Listen on Quarry Close",
+    "Losing 659 L/h along 180 m of main.",
+    "This follows a rise, so it may be overstated.",
+  ]
+  tap(tab, "Ranking")
+  expect shown(tab, ".score:has(.flagged) :is(h3, strong)") == ["Larkfield", "−1,345"]
+}
+
+test "the allowance decides what counts as a loss" {
+  tab = open_with(["1.02", "0.95"])
+  tap(tab, "Ranking")
+  expect shown(tab, ".score strong") == ["12", "−1"]
+  for _ in 0..3 { tab.click("Raise the allowance") }
+  expect shown(tab, ".allowance p") == ["2.0 L/h allowed for each home"]
+  expect shown(tab, ".score strong") == ["−14", "−47"]
+  expect shown(tab, verdict)[0] == "No sign of a leak"
+  for _ in 0..20 { tab.click("Lower the allowance") }
+  expect tab.is_disabled("Lower the allowance")
+  expect shown(tab, ".score h3, .score strong")
+    == ["8 stretches not cut off", "255", "Larkfield", "167"]
+}
