@@ -4,6 +4,7 @@ import widgets/toasts
 import ./counter { Counter }
 import ./keypad { Keypad }
 import ./ranking { Ranking }
+import ./readings { Readings }
 import ./state
 import ./valves { Valves }
 import ./verdict { Verdict }
@@ -11,6 +12,7 @@ import ./verdict { Verdict }
 table Screen | label: Str {
   valves     | "Valves"
   ranking    | "Ranking"
+  readings   | "Readings"
 }
 
 var screen = Screen.valves
@@ -38,6 +40,7 @@ view Screens() {
     match @screen {
       :valves => <Valves/>
       :ranking => <Ranking/>
+      :readings => <Readings/>
     }
   </tabs.Panel>
   <tabs.Tabs

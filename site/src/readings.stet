@@ -1,0 +1,53 @@
+import icons { Icon }
+import ./scores
+import ./staircase { Staircase }
+import ./state
+import ./tally { Reading }
+import ./words
+
+pub view Readings() {
+  <section class="screen">
+    <div class="summary"><Staircase night={state.night}/><Balance/></div>
+    <h2>"Tap a reading to correct it"</h2>
+    <ol>
+      for index, reading in state.night.readings key index {
+        <li><Row index={index} reading={reading}/></li>
+      }
+    </ol>
+    if state.night.is_stepping() and state.night.closures.last() is some(latest) {
+      <button class="big" on.click={state.ask_to_take_back(latest.valve)}>
+        "Take back valve {latest.valve}"
+      </button>
+    }
+  </section>
+}
+
+view Balance() {
+  start = state.night.readings.first() else return
+  latest = state.night.readings.last() else return
+
+  <dl class="balance">
+    <div><dt>"All drops"</dt><dd>"{scores.total_drop(state.night)}"</dd></div>
+    <div><dt>"Latest"</dt><dd>"{latest}"</dd></div>
+    <div><dt>"Start, m³/h"</dt><dd>"{start}"</dd></div>
+  </dl>
+}
+
+view Row(index: Size, reading: Reading) {
+  score = scores.all_scores(state.night).get(index - 1)
+
+  <button class="big reading" id="reading-{index}" on.click={state.open_keypad(index)}>
+    <span>{words.reading_name(state.night, index)}</span>
+    <strong>"{reading}"</strong>
+    if score is some(drop) {
+      <small>{words.place(drop)}</small>
+      <small class.flagged={drop.has_risen()}>
+        if drop.has_risen() { <Icon name={icons.flag}/> }
+        {words.change(drop.flow)}
+      </small>
+    } else {
+      <small>"Every valve open"</small>
+      <small>"m³/h"</small>
+    }
+  </button>
+}

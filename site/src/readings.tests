@@ -1,0 +1,82 @@
+import test_tabs { BrowserTab, css }
+import ./driving {
+  enter, key_in, open_whole_night, open_with, shown, shut_count, step, tap, tap_valve,
+}
+
+with test_tabs
+
+// Returns the top and the height of one of the chart's blocks.
+fn block(tab: BrowserTab, selector: Str) -> List<Text> {
+  ["y", "height"].filter_map(name => tab.attribute(css(".staircase {selector}"), name))
+}
+
+test "a rise is kept and flagged, and the drops still balance" {
+  tab = open_with(["4", "5", "2"])
+  tap(tab, "Readings")
+  expect shown(tab, "#reading-1 > *") == ["After valve 1", "5.00", "Larkfield", "Rose 1.00"]
+  expect shown(tab, "#reading-2 > *") == ["After valve 2", "2.00", "Quarry Close", "Down 3.00"]
+  expect shown(tab, ".flagged") == ["Rose 1.00"]
+  expect shown(tab, ".balance dd") == ["2.00", "2.00", "4.00"]
+}
+
+test "the chart draws each step to scale" {
+  tab = open_with(["4", "5"])
+  step(tab, 7, "1.5")
+  tap(tab, "Readings")
+  expect shown(tab, ".staircase text") == ["Start", "V1", "V7"]
+  expect block(tab, "g:first-child .flow") == ["20", "80"]
+  expect block(tab, "g:nth-child(2) .rise") == ["0", "20"]
+  expect block(tab, "g:nth-child(3) .drop.worst") == ["0", "70"]
+  expect block(tab, "g:nth-child(3) .flow") == ["70", "30"]
+}
+
+test "correcting a reading changes only the scores on either side of it" {
+  tab = open_whole_night()
+  tap(tab, "Readings")
+  tap(tab, css("#reading-2"))
+  expect tab.is_visible("Correcting 3.30 m³/h")
+  enter(tab, "4.03")
+  expect shown(tab, ".balance dd") == ["4.15", "0.05", "4.20"]
+  tap(tab, "Ranking")
+  expect shown(tab, ".score h3")[..4]
+    == ["High Street", "Beacon Hill", "Orchard Way", "Quarry Close"]
+  expect shown(tab, ".score strong")
+    == ["2,523", "1,386", "163", "161", "140", "83", "77", "58", "26"]
+}
+
+test "a correction that's abandoned changes nothing" {
+  tab = open_with(["4.2", "4.1"])
+  tap(tab, "Readings")
+  tap(tab, css("#reading-1"))
+  key_in(tab, "9")
+  tab.press("escape")
+  expect shown(tab, ".reading strong") == ["4.20", "4.10"]
+}
+
+test "the starting flow can be corrected while a valve waits for its reading" {
+  tab = open_with(["42", "4.1"])
+  tap_valve(tab, 2)
+  tap(tab, "Close the keypad")
+  tap(tab, "Readings")
+  tap(tab, css("#reading-0"))
+  enter(tab, "4.2")
+  expect shown(tab, ".reading strong") == ["4.20", "4.10"]
+  tap(tab, "Valves")
+  expect tab.is_visible("Valve 2 needs its reading")
+}
+
+test "the latest step can be taken back after its reading is saved" {
+  tab = open_with(["4.2", "4.1", "3.3"])
+  tap(tab, "Readings")
+  tap(tab, "Take back valve 2")
+  tap(tab, "It's open")
+  expect shut_count(tab) == "1" and shown(tab, ".reading strong") == ["4.20", "4.10"]
+}
+
+test "a drop at a valve that had no water blames no street" {
+  tab = open_with(["4.2"])
+  step(tab, 3, "3.15")
+  step(tab, 1, "3")
+  tap(tab, "Readings")
+  expect shown(tab, "#reading-2 small") == ["Already cut off", "Down 0.15"]
+}
