@@ -1,4 +1,5 @@
 // Turns the ranking into the one thing that she needs to know, which is where to listen.
+import ./district { Valve }
 import ./scores { Score }
 import ./tally { Tally }
 
@@ -24,4 +25,11 @@ pub fn advise(night: Tally) -> Advice {
 // Whatever made a reading rise may have stopped by the next one, which would swell that drop.
 pub fn follows_a_rise(night: Tally, score: Score) -> Bool {
   score.step > 0 and scores.score_at(night, score.step - 1).has_risen()
+}
+
+// Shutting a valve that has no water shouldn't move the meter. If it did, a reading is wrong or an
+// earlier valve is letting water by, and the ranking has missed that flow.
+pub fn valve_with_stray_drop(night: Tally) -> Valve? {
+  scores.all_scores(night)
+    .first_where(score => score.stretches.is_empty() and score.flow != 0)?.valve
 }

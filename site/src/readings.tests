@@ -79,4 +79,5 @@ test "a drop at a valve that had no water blames no street" {
   step(tab, 1, "3")
   tap(tab, "Readings")
   expect shown(tab, "#reading-2 small") == ["Already cut off", "Down 0.15"]
+  expect tab.is_visible("The flow moved at valve 1, which should have been dry.")
 }

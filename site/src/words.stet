@@ -25,7 +25,7 @@ pub fn place(score: Score) -> Text {
   }
 }
 
-pub data Verdict { headline: Text, detail: Text, warning: Text? = none }
+pub data Verdict { headline: Text, detail: Text }
 
 pub fn verdict(night: Tally) -> Verdict {
   match advice.advise(night) {
@@ -40,7 +40,6 @@ pub fn verdict(night: Tally) -> Verdict {
     :listen(score) => Verdict {
       headline: "Listen on {place(score)}",
       detail: "Losing {figure(score.loss())} L/h along {figure(score.metres())} m of main.",
-      warning: rise_warning(night, score),
     }
     :not_cut_off(score) => Verdict {
       headline: if night.is_stepping() {
@@ -49,15 +48,21 @@ pub fn verdict(night: Tally) -> Verdict {
         "The worst wasn't reached"
       },
       detail: "{figure(score.loss())} L/h is lost in the {place(score)}.",
-      warning: rise_warning(night, score),
     }
   }
 }
 
-fn rise_warning(night: Tally, score: Score) -> Text? {
-  if advice.follows_a_rise(night, score) {
-    "This follows a rise, so it may be overstated."
-  } else {
-    none
+// Returns any reasons to doubt the verdict.
+pub fn warnings(night: Tally) -> List<Text> {
+  var found = List<Text>()
+  if advice.advise(night) is :listen(score) | :not_cut_off(score)
+      and advice.follows_a_rise(night, score) {
+    found.push("This follows a rise, so it may be overstated.")
   }
+
+  if advice.valve_with_stray_drop(night) is some(valve) {
+    found.push("The flow moved at valve {valve}, which should have been dry.")
+  }
+
+  found
 }
