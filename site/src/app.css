@@ -2,6 +2,11 @@
 .settling, .settling :global(*) { pointer-events: none; }
 main { display: flex; flex: 1; flex-direction: column; gap: 0.625rem; padding: 0.75rem; }
 
+/* On a phone, the map takes whatever height the buttons leave. */
+.map-frame { position: relative; display: none; flex: 1; min-height: 9rem; }
+.with-map .map-frame { display: block; }
+.with-map .work { flex: none; }
+
 .tab-bar {
   position: sticky;
   bottom: 0;
@@ -27,3 +32,10 @@ main { display: flex; flex: 1; flex-direction: column; gap: 0.625rem; padding: 0
 }
 
 .tab-bar :global([aria-selected="true"]) { box-shadow: inset 0 3px var(--water); color: var(--water); }
+
+@media (min-width: 52rem) {
+  .app { max-width: 76rem; }
+  main { display: grid; grid-template-columns: 1fr 27rem; gap: 2.5rem; }
+  .map-frame { position: sticky; top: 8.5rem; display: block; height: calc(100dvh - 9.5rem); }
+  .tab-bar { margin-inline: 0; }
+}

@@ -2,12 +2,15 @@ import widgets/dialog
 import widgets/tabs
 import widgets/toasts
 import ./counter { Counter }
+import ./district { Valve }
+import ./district_map { DistrictMap }
 import ./keypad { Keypad }
 import ./ranking { Ranking }
 import ./readings { Readings }
 import ./state
 import ./valves { Valves }
 import ./verdict { Verdict }
+import ./welcome { Welcome }
 
 table Screen | label: Str {
   valves     | "Valves"
@@ -17,17 +20,29 @@ table Screen | label: Str {
 
 var screen = Screen.valves
 
+// This matters only on a phone, since a wide window always shows the map.
+live has_room_for_map = state.keypad is none and @screen == :valves
+
+// The map's valves are small, so one never leaves the count without a question.
+fn press_on_map(valve: Valve) {
+  @screen = :valves
+  if state.shut_valves.has(valve) { state.ask_if_reopened(valve) } else { state.press_valve(valve) }
+}
+
 view Page() {
   <div class="app dark" class.settling={state.settle.running}>
     <Counter/>
-    <main>
-      if state.keypad is some(index) {
-        <Keypad key={index} index={index}/>
-      } else if state.night.is_started() {
-        <Screens/>
-      } else {
-        <Valves/>
-      }
+    <main class.with-map={@has_room_for_map}>
+      <div class="map-frame"><DistrictMap night={state.night} on.press={press_on_map(value)}/></div>
+      <div class="screen work">
+        if state.keypad is some(index) {
+          <Keypad key={index} index={index}/>
+        } else if state.night.is_started() {
+          <Screens/>
+        } else {
+          <Welcome/>
+        }
+      </div>
     </main>
     <dialog.ConfirmDialog/>
     <toasts.ToastList/>

@@ -84,7 +84,7 @@ fn shut(valve: Valve) {
 fn reopen(valve: Valve) {
   now = Clock.now()
   _ = @saved.change(it => it.current.reopen(valve, now))
-  settle()
+  close_keypad()
 }
 
 pub fn choose_to_reopen(is_chosen: Bool) {
@@ -104,7 +104,7 @@ fn ask(question: Str, detail: Str, yes: Str, no: Str) -> Bool {
   answer
 }
 
-action ask_if_reopened(valve: Valve) {
+pub action ask_if_reopened(valve: Valve) {
   skip if running
 
   detail = "Once a valve is reopened, this test takes no more readings."

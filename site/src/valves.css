@@ -1,4 +1,4 @@
-.valves { display: grid; grid-template-columns: repeat(4, minmax(0, 1fr)); gap: 0.5rem; }
+.valves { display: grid; flex: 1; grid-template-columns: repeat(4, minmax(0, 1fr)); gap: 0.5rem; }
 
 button.valve {
   flex-direction: column;
@@ -14,3 +14,8 @@ button.valve {
 button.valve.shut { background: var(--shut); color: var(--night); }
 button.valve.reopened { background: #14352a; color: var(--reopened); }
 button.valve[aria-current="step"] { border-color: var(--night); box-shadow: 0 0 0 3px var(--ink); }
+
+@media (min-width: 52rem) {
+  .valves { grid-template-columns: 1fr 1fr; }
+  .valve .street { width: auto; height: auto; font-size: 1.0625rem; }
+}

@@ -42,9 +42,6 @@ view ValveButton(valve: Valve) {
 
 view Actions() {
   match state.stage {
-    :unstarted => <button class="big primary" on.click={state.open_keypad(0)}>
-      "Start the test"
-    </button>
     :shutting if state.shut_valves.is_empty() => <button class="big" on.click={state.finish()}>
       "Finish the test"
     </button>
@@ -61,7 +58,7 @@ view Actions() {
       }
       <Finish/>
     }
-    :finished => {}
+    :unstarted | :finished => {}
   }
 }
 
