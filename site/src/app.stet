@@ -7,6 +7,7 @@ import ./district_map { DistrictMap }
 import ./keypad { Keypad }
 import ./ranking { Ranking }
 import ./readings { Readings }
+import ./report { Report }
 import ./state
 import ./valves { Valves }
 import ./verdict { Verdict }
@@ -44,6 +45,9 @@ view Page() {
         }
       </div>
     </main>
+    if state.reported is some(night) {
+      <Report night={night} on.close={state.show_report(none)}/>
+    }
     <dialog.ConfirmDialog/>
     <toasts.ToastList/>
   </div>

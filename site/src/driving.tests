@@ -40,3 +40,9 @@ pub fn shut_count(tab: BrowserTab) -> Text { shown(tab, ".count strong").join(""
 pub fn open_whole_night() -> BrowserTab {
   open_with(["4.2", "4.1", "3.3", "3.15", "2.95", "2.85", "2.6", "2.37", "0.05"])
 }
+
+pub fn reopen_and_finish(tab: BrowserTab, valves: [Int]) {
+  tap(tab, "Start reopening")
+  for valve in valves { tap_valve(tab, valve) }
+  tap(tab, "Finish the test")
+}

@@ -5,13 +5,14 @@ import widgets/toasts
 import ./district { Valve }
 import ./notebook { Notebook }
 import ./progress { next_valve, stage_of, position_of }
-import ./tally { Allowance, Reading }
+import ./tally { Allowance, Reading, Tally }
 
 // The `:unsent` area outlasts a killed browser, which mustn't forget a shut valve.
 live saved =
   storage.slot("step-test", Notebook {}, area: :unsent, on.outside_change: reset_screen())
 
 pub live night = @saved.value.current
+pub live earlier = @saved.value.earlier
 pub live shut_valves = @night.shut_valves()
 pub live stage = stage_of(@night, @chose_to_reopen)
 pub live suggested_valve = next_valve(@night, @stage)
@@ -20,6 +21,9 @@ var chose_to_reopen = false
 
 // The index of the reading that the keypad is open for.
 pub var keypad: Size? = none
+
+// The test whose report is open.
+pub var reported: Tally? = none
 
 // A glove often taps twice. Taps are ignored for a moment after the screen changes, so that the
 // second one can't land on whatever has just appeared.
@@ -39,9 +43,15 @@ pub fn close_keypad() {
   settle()
 }
 
+pub fn show_report(finished: Tally?) {
+  @reported = finished
+  settle()
+}
+
 // What she was in the middle of may no longer apply, as when another tab has changed the test.
 fn reset_screen() {
   @chose_to_reopen = false
+  @reported = none
   close_keypad()
 }
 
@@ -95,6 +105,10 @@ pub fn choose_to_reopen(is_chosen: Bool) {
 pub fn finish() {
   now = Clock.now()
   if @saved.change(it => it.current.finish(now)) { choose_to_reopen(false) }
+}
+
+pub fn begin_new_test() {
+  if @saved.change(it => it.turn_page()) { reset_screen() }
 }
 
 fn ask(question: Str, detail: Str, yes: Str, no: Str) -> Bool {

@@ -58,7 +58,13 @@ view Actions() {
       }
       <Finish/>
     }
-    :unstarted | :finished => {}
+    :finished => {
+      <button class="big" on.click={state.begin_new_test()}>"New test"</button>
+      <button class="big primary" on.click={state.show_report(state.night)}>
+        "See the report"
+      </button>
+    }
+    :unstarted => {}
   }
 }
 

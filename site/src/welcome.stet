@@ -1,4 +1,6 @@
+import ./report
 import ./state
+import ./words
 
 pub view Welcome() {
   <section class="screen welcome">
@@ -10,5 +12,16 @@ pub view Welcome() {
     <div class="actions">
       <button class="big primary" on.click={state.open_keypad(0)}>"Start the test"</button>
     </div>
+    if not state.earlier.is_empty() { <EarlierTests/> }
   </section>
+}
+
+view EarlierTests() {
+  <h3>"Earlier tests"</h3>
+  for at, night in state.earlier.reversed() key at {
+    <button class="big earlier" on.click={state.show_report(night)}>
+      <span>{words.verdict(night).headline}</span>
+      <small>{report.finish_time(night)}</small>
+    </button>
+  }
 }

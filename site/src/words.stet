@@ -29,6 +29,10 @@ pub data Verdict { headline: Text, detail: Text }
 
 pub fn verdict(night: Tally) -> Verdict {
   match advice.advise(night) {
+    :too_early if not night.is_stepping() => Verdict {
+      headline: "Nothing was scored",
+      detail: "No valve has a reading.",
+    }
     :too_early => Verdict {
       headline: "Nothing scored yet",
       detail: "Begin at the far end, with valve 1.",

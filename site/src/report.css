@@ -1,0 +1,16 @@
+.report[open] {
+  display: flex;
+  flex-direction: column;
+  gap: 0.75rem;
+  width: min(100vw - 1rem, 32rem);
+  max-width: none;
+  max-height: calc(100dvh - 8.5rem);
+  margin-block: auto 0.5rem;
+  padding: 0.75rem;
+  border: 1px solid var(--line);
+}
+
+.contents { overflow-y: auto; }
+.contents p { margin-bottom: 0.5rem; }
+h2 { font-size: 1.5rem; }
+.contents :global(:is(td, th)) { padding-inline: 0.5rem; font-size: 1rem; }

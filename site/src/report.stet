@@ -1,0 +1,92 @@
+// The record of a finished test, to hand to whoever comes to find the leak.
+import browser
+import fields
+import locale
+import extra/data_table
+import widgets/dialog
+import widgets/toasts
+import ./district
+import ./scores
+import ./tally { Tally }
+import ./words
+
+data Line { valve: Text, shut: Text, reopened: Text, flow: Text }
+pub Line is fields.Fields
+
+pub view Report(night: Tally, on.close) {
+  live columns = [
+    ("valve", "Valve"), ("shut", "Shut"), ("reopened", "Reopened"), ("flow", "m³/h"),
+  ].map(((field, label)) => data_table.column(field, label, sortable: false))
+  live table = data_table.table(lines(night), line => line.valve, @columns)
+
+  <dialog.Dialog class="report" aria-label="Report" on.close={on.close()}>
+    <div class="contents" tabindex="0" autofocus>
+      <p class="quiet">{title(night)}</p>
+      <h2>{words.verdict(night).headline}</h2>
+      <p>{summary(night)}</p>
+      <data_table.Table table={@table} label="Valve log" cards={false} empty="No valve was shut."/>
+    </div>
+    <div class="actions">
+      <button class="big" on.click={on.close()}>"Close"</button>
+      <button class="big primary" on.click={copy_report(night)}>"Copy as text"</button>
+    </div>
+  </dialog.Dialog>
+}
+
+action copy_report(night: Tally) {
+  skip if running
+
+  text = as_text(night)
+  if await Clipboard.write(text) {
+    toasts.show("The report is copied.")
+  } else {
+    Files.download(File([text], "step-test.txt"))
+    toasts.show("This browser wouldn't copy the report, so it's been downloaded.")
+  }
+}
+
+pub fn finish_time(night: Tally) -> Text {
+  locale.date_time(night.finished_at else return "unfinished")
+}
+
+fn title(night: Tally) -> Text { "{district.name}, {finish_time(night)}" }
+
+fn summary(night: Tally) -> Text {
+  var sentences: List<Text> = [words.verdict(night).detail]
+  sentences.append(words.warnings(night))
+  if night.readings.first() is some(start) { sentences.push("The starting flow was {start} m³/h.") }
+  sentences.push("Each home was allowed {night.allowance} L/h.")
+  sentences.join(" ")
+}
+
+fn lines(night: Tally) -> List<Line> {
+  List.filled_by(night.closures.size, step => {
+    closure = night.closures[step]
+    Line {
+      valve: "{closure.valve}",
+      shut: locale.moment_time(closure.shut_at),
+      reopened: closure.reopened_at.map(at => locale.moment_time(at)) else "not yet",
+      flow: flow_after(night, step),
+    }
+  })
+}
+
+fn flow_after(night: Tally, step: Size) -> Text {
+  reading = night.readings.get(step + 1) else return "not read"
+  if scores.score_at(night, step).has_risen() { "{reading} (rose)" } else { "{reading}" }
+}
+
+fn as_text(night: Tally) -> Text {
+  var text = "Step test of {title(night)}\n{words.verdict(night).headline}. {summary(night)}\n"
+  text.add("\nLoss in L/h per km\n")
+  for score in scores.ranking(night) {
+    text.add("{words.place(score)}: {words.figure(score.loss_per_km())}\n")
+  }
+
+  text.add("\nValve log\n")
+  for line in lines(night) {
+    text.add("Valve {line.valve}: shut {line.shut}, reopened {line.reopened}, flow {line.flow}\n")
+  }
+
+  text
+}

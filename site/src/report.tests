@@ -1,0 +1,75 @@
+import json
+import test_tabs { BrowserTab, css, open_tab, wait }
+import ./driving { enter, open_with, reopen_and_finish, shown, step, tap }
+import ./examples { stepped, two_am }
+import ./notebook { Notebook }
+
+with test_tabs
+
+// Opens the report of a test that had a rise, and whose last valve never got its reading.
+fn open_report() -> BrowserTab {
+  var night = stepped(2.00, [(2, 1.20), (1, 1.25)])
+  expect night.shut(5, two_am() + 10m)
+  for at, valve in night.shut_valves() { expect night.reopen(valve, two_am() + 30m + 1m * at) }
+  expect night.finish(two_am() + 45m)
+
+  tab = open_tab("/")
+  tab.store(:unsent, "step-test", json.encode(Notebook { current: night }))
+  wait(1s)
+  tap(tab, "See the report")
+  tab
+}
+
+test "the report logs when each valve was shut and reopened" {
+  tab = open_report()
+  expect shown(tab, ".report td").chunks(4).map(cells => cells.join(" | ")) == [
+    "2 | 2:00 AM | 2:30 AM | 1.20",
+    "1 | 2:00 AM | 2:31 AM | 1.25 (rose)",
+    "5 | 2:10 AM | 2:32 AM | not read",
+  ]
+}
+
+test "the report can be copied as a message" {
+  tab = open_report()
+  tap(tab, "Copy as text")
+  expect tab.copied()?.replace("\u{202f}", " ") == """
+    Step test of Heron Reach, Jan 8, 2027, 2:45 AM
+    Listen on Quarry Close. Losing 759 L/h along 180 m of main. The starting flow was 2.00 m³/h. Each home was allowed 1.7 L/h.
+
+    Loss in L/h per km
+    Quarry Close: 4,217
+    7 stretches not cut off: 94
+    Larkfield: −274
+
+    Valve log
+    Valve 2: shut 2:00 AM, reopened 2:30 AM, flow 1.20
+    Valve 1: shut 2:00 AM, reopened 2:31 AM, flow 1.25 (rose)
+    Valve 5: shut 2:10 AM, reopened 2:32 AM, flow not read
+
+    """
+}
+
+test "earlier tests are kept, with the newest first" {
+  tab = open_with(["2", "1"])
+  reopen_and_finish(tab, [1])
+  tap(tab, "New test")
+  tap(tab, "Start the test")
+  enter(tab, "2")
+  step(tab, 5, "1")
+  reopen_and_finish(tab, [5])
+  tap(tab, "New test")
+  tab.reload()
+  expect shown(tab, ".earlier span") == ["Listen on Mill Lane", "Listen on Larkfield"]
+  tap(tab, css(".earlier span", text: "Listen on Larkfield"))
+  expect shown(tab, ".report h2") == ["Listen on Larkfield"]
+}
+
+test "a test that shut no valve has an empty report, and isn't kept" {
+  tab = open_with(["2"])
+  tap(tab, "Finish the test")
+  tap(tab, "See the report")
+  expect shown(tab, ".report h2") == ["Nothing was scored"] and tab.is_visible("No valve was shut.")
+  tap(tab, "Close")
+  tap(tab, "New test")
+  expect tab.is_visible("Start the test") and shown(tab, ".earlier").is_empty()
+}
