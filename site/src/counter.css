@@ -28,3 +28,4 @@ h1 {
 
 .supply { grid-area: supply; color: var(--quiet); font-size: 0.9375rem; line-height: 1.25; }
 .supply span { display: block; }
+mark { padding: 0.0625rem 0.375rem; border-radius: 0.25rem; background: var(--water); color: var(--night); }

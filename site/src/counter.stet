@@ -13,7 +13,13 @@ pub view Counter() {
         if @count == 1 { " valve shut" } else { " valves shut" }
       </span>
     </p>
-    <h1>"{district.name} step test"</h1>
+    <h1>
+      if state.practice_leak is none {
+        "{district.name} step test"
+      } else {
+        <mark>"Only a practice"</mark>
+      }
+    </h1>
     <p class="supply">
       if state.night.closures.first_where(closure => closure.is_shut()) is some(oldest) {
         <span>"{district.homes_without_water(state.shut_valves)} homes without water"</span>

@@ -1,5 +1,6 @@
 // The district is invented. Its mains form a tree, so water has one route from the inlet meter to
 // each stretch.
+import json { Json }
 
 pub const name = "Heron Reach"
 
@@ -20,6 +21,8 @@ pub table Stretch | street: Str     | metres: Int | homes: Int | route: [Valve] 
   high_street     | "High Street"   | 840         | 118        | [8]
   tower_road      | "Tower Road"    | 300         | 16         | []
 }
+
+pub Stretch is Json
 
 // Returns the stretch that begins at a valve.
 pub fn stretch_behind(valve: Valve) -> Stretch {

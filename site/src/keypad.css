@@ -19,3 +19,4 @@ output.blank { color: var(--line); }
 .preview.risen { color: var(--risen); }
 .keys { display: grid; flex: 1; grid-template-columns: repeat(3, 1fr); gap: 0.5rem; }
 .keys button.big { min-height: 3.5rem; font-size: 2rem; font-weight: 500; }
+.radio { display: flex; align-items: center; gap: 0.5rem; color: var(--water); font-size: 1.25rem; font-weight: 600; }

@@ -1,4 +1,5 @@
 import icons { Icon }
+import ./practice
 import ./state
 import ./tally { Reading }
 import ./typing
@@ -32,6 +33,7 @@ pub view Keypad(index: Size) {
         <Icon name={icons.x}/>
       </button>
     </div>
+    <Radio index={index}/>
     <div
       class="meter"
       role="group"
@@ -73,6 +75,17 @@ view Context(index: Size) {
   } else {
     "Read the meter with every valve open"
   }
+}
+
+// In a practice, this stands in for the colleague at the meter.
+view Radio(index: Size) {
+  leak = state.practice_leak else return
+  shut = state.night.closures.map(closure => closure.valve)
+
+  <p class="radio">
+    <Icon name={icons.radio}/>
+    "Sam calls: “I've got {practice.meter(leak, shut[..min(index, shut.size)])}”"
+  </p>
 }
 
 // Shows the drop before it's saved, which is when a missed decimal point is easiest to notice.

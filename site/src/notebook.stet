@@ -1,10 +1,21 @@
 // Everything that's kept on the phone.
 import json { Json }
+import ./district { Stretch }
 import ./tally { Tally }
 
-pub data Notebook is Json { current: Tally = Tally(), earlier: List<Tally> = [] }
+pub data Notebook is Json {
+  current: Tally = Tally(),
+  earlier: List<Tally> = [],
+  // Where the pretend leak is, if the current test is for practice.
+  practice_leak: Stretch? = none,
+}
 
-// Puts a finished test away and begins a blank one. One that shut no valve isn't worth keeping.
+// Once a test has a reading, it stays real or stays a practice.
+pub fn Notebook.set_practice(edit self, leak: Stretch?) {
+  if not @current.is_started() { @practice_leak = leak }
+}
+
+// Puts a finished test away and begins a blank one. It's kept if it was real and shut a valve.
 pub fn Notebook.turn_page(edit self) -> Bool {
   claim result == old @current.is_finished()
 
@@ -12,7 +23,8 @@ pub fn Notebook.turn_page(edit self) -> Bool {
   claim if old tally.shut_count(@current) > 0 { identical(self, old self) }
 
   if not @current.is_finished() { return false }
-  if not @current.closures.is_empty() { @earlier.push(@current) }
+  if @practice_leak is none and not @current.closures.is_empty() { @earlier.push(@current) }
   @current = Tally()
+  @practice_leak = none
   true
 }

@@ -13,6 +13,7 @@ live saved =
 
 pub live night = @saved.value.current
 pub live earlier = @saved.value.earlier
+pub live practice_leak = @saved.value.practice_leak
 pub live shut_valves = @night.shut_valves()
 pub live stage = stage_of(@night, @chose_to_reopen)
 pub live suggested_valve = next_valve(@night, @stage)
@@ -53,6 +54,17 @@ fn reset_screen() {
   @chose_to_reopen = false
   @reported = none
   close_keypad()
+}
+
+pub fn start_test() {
+  @saved.change(it => it.set_practice(none))
+  open_keypad(0)
+}
+
+pub fn start_practice() {
+  leak = district.stretch_behind(district.valves[Random.below(district.valves.size)])
+  @saved.change(it => it.set_practice(leak))
+  open_keypad(0)
 }
 
 pub fn save_reading(index: Size, reading: Reading) {

@@ -4,7 +4,11 @@ import ./state
 
 pub view Valves() {
   <section class="screen pad">
-    <h2>{prompt(state.stage, state.suggested_valve is not none)}</h2>
+    if state.stage == :finished and state.practice_leak is some(leak) {
+      <h2>"The leak was on {leak.street}"</h2>
+    } else {
+      <h2>{prompt(state.stage, state.suggested_valve is not none)}</h2>
+    }
     <div class="valves">
       for valve in district.valves { <ValveButton valve={valve}/> }
     </div>

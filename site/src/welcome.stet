@@ -10,7 +10,8 @@ pub view Welcome() {
       "The tally tells you where to listen."
     </p>
     <div class="actions">
-      <button class="big primary" on.click={state.open_keypad(0)}>"Start the test"</button>
+      <button class="big" on.click={state.start_practice()}>"Practice run"</button>
+      <button class="big primary" on.click={state.start_test()}>"Start the test"</button>
     </div>
     if not state.earlier.is_empty() { <EarlierTests/> }
   </section>

@@ -1,0 +1,51 @@
+import test_tabs { BrowserTab, open_tab }
+import ./advice
+import ./driving { enter, reopen_and_finish, shown, tap, tap_valve }
+import ./examples { stepped }
+import ./tally { Reading }
+
+test "wherever the leak is, she's sent there as soon as it's cut off, and never anywhere else" {
+  for leak in Stretch.all {
+    var steps = List<(Valve, Reading)>()
+    for valve in district.valves {
+      shut = district.valves[..valve]
+      steps.push((valve, meter(leak, shut)))
+      given = advice.advise(stepped(meter(leak, []), steps))
+      if leak.has_water(shut) and valve < 8 {
+        expect given is :not_cut_off(_)
+      } else {
+        expect given is :listen(score) and score.stretches == [leak]
+      }
+    }
+  }
+}
+
+fn enter_the_call(tab: BrowserTab) {
+  enter(tab, shown(tab, ".radio")[0].replace("Sam calls: “I've got ", "").replace("”", ""))
+}
+
+test "a practice run finds its hidden leak, and isn't kept" with test_tabs {
+  tab = open_tab("/")
+  tap(tab, "Practice run")
+  enter_the_call(tab)
+  tab.reload()
+  expect tab.is_visible("Only a practice")
+  for valve in 1..=8 {
+    tap_valve(tab, valve)
+    enter_the_call(tab)
+  }
+
+  street = shown(tab, ".verdict h2")[0].replace("Listen on ", "")
+  reopen_and_finish(tab, [8, 7, 6, 5, 4, 3, 2, 1])
+  expect tab.is_visible("The leak was on {street}")
+  tap(tab, "New test")
+  expect shown(tab, ".earlier").is_empty() and not tab.is_visible("Only a practice")
+}
+
+test "a real test that follows an abandoned practice is real" with test_tabs {
+  tab = open_tab("/")
+  tap(tab, "Practice run")
+  tap(tab, "Close the keypad")
+  tap(tab, "Start the test")
+  expect shown(tab, ".radio").is_empty() and not tab.is_visible("Only a practice")
+}
