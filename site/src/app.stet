@@ -1,6 +1,8 @@
+import site
 import widgets/dialog
 import widgets/tabs
 import widgets/toasts
+import ./awake
 import ./counter { Counter }
 import ./district { Valve }
 import ./district_map { DistrictMap }
@@ -13,6 +15,9 @@ import ./valves { Valves }
 import ./verdict { Verdict }
 import ./welcome { Welcome }
 
+// There may be no signal in the street.
+const config = site.Config { base: "./", offline: site.Offline {} }
+
 table Screen | label: Str {
   valves     | "Valves"
   ranking    | "Ranking"
@@ -20,6 +25,8 @@ table Screen | label: Str {
 }
 
 var screen = Screen.valves
+
+live screen_lock = awake.keep_awake(not state.shut_valves.is_empty())
 
 // This matters only on a phone, since a wide window always shows the map.
 live has_room_for_map = state.keypad is none and @screen == :valves

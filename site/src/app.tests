@@ -42,3 +42,18 @@ test "valves are still counted when the phone's storage is full" {
   step(tab, 2, "3.3")
   expect shut_count(tab) == "2"
 }
+
+test "a saved test that can't be read doesn't pass for one with no valve shut" {
+  tab = open_with(["4.2", "4.1"])
+  tab.store(:unsent, "step-test", "damaged")
+  tab.reload()
+  expect tab.has_text(css(".welcome [role=alert]"), "Check every valve by hand.")
+}
+
+test "the page opens again with no signal" {
+  test_tabs.browser_only()
+  tab = open_with(["4.2", "4.1"])
+  tab.set_network(:offline)
+  tab.reload()
+  expect shut_count(tab) == "1"
+}

@@ -14,6 +14,7 @@ live saved =
 pub live night = @saved.value.current
 pub live earlier = @saved.value.earlier
 pub live practice_leak = @saved.value.practice_leak
+pub live is_unreadable = @saved.is_unreadable
 pub live shut_valves = @night.shut_valves()
 pub live stage = stage_of(@night, @chose_to_reopen)
 pub live suggested_valve = next_valve(@night, @stage)

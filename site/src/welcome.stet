@@ -4,6 +4,11 @@ import ./words
 
 pub view Welcome() {
   <section class="screen welcome">
+    if state.is_unreadable {
+      <p class="alert warning" role="alert">
+        "The saved test can't be read, so the count may be wrong. Check every valve by hand."
+      </p>
+    }
     <h2>"Find the street that's leaking"</h2>
     <p class="quiet">
       "Shut the valves one by one, from the far end, and enter the inlet flow after each. "
