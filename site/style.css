@@ -55,7 +55,7 @@ button:active:enabled { filter: brightness(1.25); }
 
 .screen { display: flex; flex: 1; flex-direction: column; gap: 0.625rem; }
 .actions { display: flex; gap: 0.5rem; }
-.actions > button { flex: 1; }
+.actions > button.big { flex: 1; padding-inline: 0.5rem; }
 .actions > button.primary { flex: 1.5; }
 
 /* A question sits under the thumb, and leaves the count of shut valves in sight. */

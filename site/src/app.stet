@@ -37,10 +37,16 @@ fn press_on_map(valve: Valve) {
   if state.shut_valves.has(valve) { state.ask_if_reopened(valve) } else { state.press_valve(valve) }
 }
 
+task show_each_screen_from_its_top {
+  restart on @screen, state.keypad
+
+  Window.scroll_to("top")
+}
+
 view Page() {
-  <div class="app dark" class.settling={state.settle.running}>
+  <div id="top" class="app dark" class.settling={state.settle.running}>
     <Counter/>
-    <main class.with-map={@has_room_for_map}>
+    <main class.with-map={@has_room_for_map} class.under-way={state.night.is_started()}>
       <div class="map-frame"><DistrictMap night={state.night} on.press={press_on_map(value)}/></div>
       <div class="screen work">
         if state.keypad is some(index) {

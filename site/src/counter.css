@@ -13,7 +13,7 @@ header {
 
 header.any-shut { --tone: var(--shut); }
 .count { display: contents; color: var(--tone); }
-.count strong { grid-area: figure; font-size: var(--count-size, 7rem); font-weight: 700; line-height: 1; }
+.count strong { grid-area: figure; font-size: 7rem; font-weight: 700; line-height: 1; }
 .count span { grid-area: unit; font-size: 1.75rem; font-weight: 700; line-height: 1.15; }
 
 h1 {

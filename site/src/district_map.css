@@ -26,8 +26,9 @@ text { fill: var(--ink); font-size: 13.5px; text-anchor: middle; }
 .map .marker circle.reach { fill: transparent; stroke: none; }
 
 @media (prefers-reduced-motion: no-preference) {
-  .current { animation: drift 1.6s linear infinite; }
-  .glow { animation: breathe 2s ease-in-out infinite alternate; }
+  /* The water comes to rest after half a minute, to spare the battery. */
+  .current { animation: drift 1.5s linear 20; }
+  .glow { animation: breathe 2s ease-in-out 16 alternate; }
 }
 
 @keyframes drift { to { stroke-dashoffset: -12; } }

@@ -35,6 +35,7 @@ pub view DistrictMap(night: Tally, on.press: Valve) {
       <g
         class="marker {position_of(night, valve).name}"
         transform="translate({street.x} {street.y})"
+        role="presentation"
         on.click={on.press(valve)}
       >
         <circle class="reach" r="24"/>

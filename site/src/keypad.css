@@ -20,3 +20,10 @@ output.blank { color: var(--line); }
 .keys { display: grid; flex: 1; grid-template-columns: repeat(3, 1fr); gap: 0.5rem; }
 .keys button.big { min-height: 3.5rem; font-size: 2rem; font-weight: 500; }
 .radio { display: flex; align-items: center; gap: 0.5rem; color: var(--water); font-size: 1.25rem; font-weight: 600; }
+
+@media (max-height: 44rem) {
+  .screen { gap: 0.375rem; }
+  .meter { padding-block: 0; }
+  output { line-height: 1.3; }
+  .keys { gap: 0.375rem; }
+}

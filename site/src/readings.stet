@@ -34,7 +34,7 @@ view Balance() {
 }
 
 view Row(index: Size, reading: Reading) {
-  score = scores.all_scores(state.night).get(index - 1)
+  score: scores.Score? = if index > 0 { scores.score_at(state.night, index - 1) } else { none }
 
   <button class="big reading" id="reading-{index}" on.click={state.open_keypad(index)}>
     <span>{words.reading_name(state.night, index)}</span>

@@ -10,7 +10,7 @@
   border: 1px solid var(--line);
 }
 
-.contents { overflow-y: auto; }
+.contents { overflow-y: auto; --background: var(--surface); --card: var(--surface); }
 .contents p { margin-bottom: 0.5rem; }
 h2 { font-size: 1.5rem; }
-.contents :global(:is(td, th)) { padding-inline: 0.5rem; font-size: 1rem; }
+.contents :global(:is(td, th)) { padding-inline: 0.5rem; background: var(--surface); font-size: 1rem; }

@@ -9,7 +9,7 @@ button.valve {
 
 .valve strong { font-size: 1.875rem; line-height: 1; }
 .valve .street { display: grid; align-items: center; width: min-content; height: 2.2em; font-size: 0.875rem; font-weight: 500; line-height: 1.1; }
-.valve small { color: inherit; font-size: 0.6875rem; letter-spacing: 0.06em; text-transform: uppercase; }
+.valve small { color: inherit; font-size: 0.6875rem; letter-spacing: 0.03em; text-transform: uppercase; }
 .valve.open small { color: var(--quiet); }
 button.valve.shut { background: var(--shut); color: var(--night); }
 button.valve.reopened { background: #14352a; color: var(--reopened); }

@@ -1,4 +1,4 @@
-.welcome { justify-content: center; }
+.welcome { justify-content: center; gap: 0.75rem; }
 h2 { font-size: 1.5rem; }
 p { font-size: 1.0625rem; line-height: 1.4; }
 h3 { margin-top: 0.5rem; font-size: 1.0625rem; }

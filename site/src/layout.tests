@@ -1,0 +1,80 @@
+// These measure the page, so they run in Chromium.
+import test_tabs { BrowserTab, css, open_tab, wait }
+import ./driving { enter, key_in, open_with, shut_count, step, tap, tap_valve }
+
+with test_tabs
+
+const glove_pixels = 56.0
+
+fn check_screen(tab: BrowserTab) {
+  expect not tab.overflows_horizontally(css("html"))
+  count = tab.bounding_box(css(".count strong"))
+  expect 0.0 <= count.y < 20.0
+
+  // The other large figures are in these elements.
+  for figure in tab.bounding_boxes(css("main :is(strong, output, dd, text)")) {
+    expect figure.height * 1.5 < count.height
+  }
+
+  if tab.is_visible(css("dialog")) { expect not tab.bounding_box(css("dialog")).overlaps(count) }
+  for button in tab.bounding_boxes(css("button")) {
+    expect button.width >= glove_pixels and button.height >= glove_pixels
+  }
+}
+
+test "on every screen, the count is in sight and largest, and the buttons suit a glove" {
+  set_time_limit(120s)
+  (width, height) = each((360, 640), (390, 844), (1280, 800))
+  tab = open_tab("/")
+  tab.resize(width, height)
+  check_screen(tab)
+  tap(tab, "Start the test")
+  enter(tab, "0")
+  tap_valve(tab, 6)
+  key_in(tab, "999.99")
+  check_screen(tab)
+
+  valve = css("#valve-6")
+  targets: List<Text> = [
+    "Save reading", "Ranking", "Raise the allowance", "Readings", "Valves", valve, "It's open",
+    "Finish the test", "See the report", "Close", "New test",
+  ]
+  for target in targets {
+    tap(tab, target)
+    check_screen(tab)
+  }
+}
+
+test "a small phone needs no scrolling to shut a valve and save its reading" {
+  tab = open_tab("/")
+  tab.resize(360, 640)
+  tap(tab, "Practice run")
+  save = tab.bounding_box("Save reading")
+  expect save.y + save.height <= 640.0
+  enter(tab, "3")
+  step(tab, 1, "2.9")
+  last = tab.bounding_box("Start reopening")
+  expect last.y + last.height <= tab.bounding_box("Valves").y < 600.0
+}
+
+fn bounce_on(tab: BrowserTab, target: Str) {
+  tab.point_at(target, 40.0, 40.0)
+  for _ in 0..2 {
+    tab.pointer_down()
+    tab.pointer_up()
+    wait(100ms)
+  }
+
+  wait(1s)
+}
+
+test "a glove that bounces presses once" {
+  tab = open_with(["4.2"])
+  tab.resize(390, 844)
+  bounce_on(tab, css("#valve-1"))
+  expect tab.is_disabled("Save reading")
+  enter(tab, "4.1")
+  tap(tab, "Start reopening")
+  bounce_on(tab, css("#valve-1"))
+  expect shut_count(tab) == "0" and tab.count(css("dialog")) == 0
+}
