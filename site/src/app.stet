@@ -59,7 +59,11 @@ view Page() {
       </div>
     </main>
     if state.reported is some(night) {
-      <Report night={night} on.close={state.show_report(none)}/>
+      <Report
+        night={night}
+        is_practice={state.practice_leak is not none and night == state.night}
+        on.close={state.show_report(none)}
+      />
     }
     <dialog.ConfirmDialog/>
     <toasts.ToastList/>

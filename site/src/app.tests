@@ -10,7 +10,7 @@ test "the counter follows each valve from the moment that it's tapped" {
   wait(5m)
   tap_valve(tab, 3)
   expect shown(tab, ".count, .supply span")
-    == ["2 valves shut", "123 homes without water", "Valve 1 shut 5 minutes ago"]
+    == ["2 valves shut", "123 homes without water", "First shut: 5 minutes ago"]
 }
 
 test "a reload keeps a valve that's waiting for its reading" {

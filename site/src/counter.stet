@@ -23,7 +23,7 @@ pub view Counter() {
     <p class="supply">
       if state.night.closures.first_where(closure => closure.is_shut()) is some(oldest) {
         <span>"{district.homes_without_water(state.shut_valves)} homes without water"</span>
-        <span>"Valve {oldest.valve} shut " <RelativeTime at={oldest.shut_at} is_past={true}/></span>
+        <span>"First shut: " <RelativeTime at={oldest.shut_at} is_past={true}/></span>
       } else {
         <span>"Every home has water"</span>
       }

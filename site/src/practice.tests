@@ -38,6 +38,10 @@ test "a practice run finds its hidden leak, and isn't kept" with test_tabs {
   street = shown(tab, ".verdict h2")[0].replace("Listen on ", "")
   reopen_and_finish(tab, [8, 7, 6, 5, 4, 3, 2, 1])
   expect tab.is_visible("The leak was on {street}")
+  tap(tab, "See the report")
+  tap(tab, "Copy as text")
+  expect tab.copied() is some(report) and report.contains("(only a practice)")
+  tap(tab, "Close")
   tap(tab, "New test")
   expect shown(tab, ".earlier").is_empty() and not tab.is_visible("Only a practice")
 }

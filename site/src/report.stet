@@ -13,7 +13,9 @@ import ./words
 data Line { valve: Text, shut: Text, reopened: Text, flow: Text }
 pub Line is fields.Fields
 
-pub view Report(night: Tally, on.close) {
+pub view Report(night: Tally, is_practice: Bool, on.close) {
+  live title = "{district.name}, {finish_time(night)}"
+    + if is_practice { " (only a practice)" } else { "" }
   live columns = [
     ("valve", "Valve"), ("shut", "Shut"), ("reopened", "Reopened"), ("flow", "m³/h"),
   ].map(((field, label)) => data_table.column(field, label, sortable: false))
@@ -21,22 +23,23 @@ pub view Report(night: Tally, on.close) {
 
   <dialog.Dialog class="report" aria-label="Report" on.close={on.close()}>
     <div class="contents" tabindex="0" autofocus>
-      <p class="quiet">{title(night)}</p>
+      <p class="quiet">{@title}</p>
       <h2>{words.verdict(night).headline}</h2>
       <p>{summary(night)}</p>
       <data_table.Table table={@table} label="Valve log" cards={false} empty="No valve was shut."/>
     </div>
     <div class="actions">
       <button class="big" on.click={on.close()}>"Close"</button>
-      <button class="big primary" on.click={copy_report(night)}>"Copy as text"</button>
+      <button class="big primary" on.click={copy_report(as_text(@title, night))}>
+        "Copy as text"
+      </button>
     </div>
   </dialog.Dialog>
 }
 
-action copy_report(night: Tally) {
+action copy_report(text: Text) {
   skip if running
 
-  text = as_text(night)
   if await Clipboard.write(text) {
     toasts.show("The report is copied.")
   } else {
@@ -48,8 +51,6 @@ action copy_report(night: Tally) {
 pub fn finish_time(night: Tally) -> Text {
   locale.date_time(night.finished_at else return "unfinished")
 }
-
-fn title(night: Tally) -> Text { "{district.name}, {finish_time(night)}" }
 
 fn summary(night: Tally) -> Text {
   var sentences: List<Text> = [words.verdict(night).detail]
@@ -76,8 +77,8 @@ fn flow_after(night: Tally, step: Size) -> Text {
   if scores.score_at(night, step).has_risen() { "{reading} (rose)" } else { "{reading}" }
 }
 
-fn as_text(night: Tally) -> Text {
-  var text = "Step test of {title(night)}\n{words.verdict(night).headline}. {summary(night)}\n"
+fn as_text(title: Str, night: Tally) -> Text {
+  var text = "Step test of {title}\n{words.verdict(night).headline}. {summary(night)}\n"
   text.add("\nLoss in L/h per km\n")
   for score in scores.ranking(night) {
     text.add("{words.place(score)}: {words.figure(score.loss_per_km())}\n")
