@@ -57,3 +57,11 @@ test "the page opens again with no signal" {
   tab.reload()
   expect shut_count(tab) == "1"
 }
+
+test "after a run of stray taps, the count matches the valves that show as shut" {
+  set_time_limit(120s)
+  tab = open_with(["4.2", "4.1", "4.3"])
+  tab.run_random_steps(80)
+  tab.reload()
+  expect shut_count(tab) == "{tab.count(css(".valve.shut"))}"
+}

@@ -44,6 +44,12 @@ fn supplied_through(valve: Valve?, already_shut: [Closure]) -> List<Stretch> {
 
 pub fn score_at(night: Tally, step: Size) -> Score {
   require step < night.readings.size
+  claim if step + 1 < night.readings.size {
+    result.flow == night.readings[step] - night.readings[step + 1]
+  } else {
+    result.flow == night.readings[step]
+  }
+
   claim result.has_risen()
     == (step + 1 < night.readings.size and night.readings[step + 1] > night.readings[step])
 
@@ -69,6 +75,9 @@ pub fn all_scores(night: Tally) -> List<Score> {
 // A rise counts as a drop below zero, so the total still balances.
 pub fn total_drop(night: Tally) -> Flow {
   claim if night.readings.last() is some(latest) { result + latest == night.readings[0] }
+  claim if night.is_started() {
+    result == all_scores(night)[..night.readings.size - 1].sum(score => score.flow)
+  }
 
   var total: Flow = 0
   for reading in 1..night.readings.size { total += score_at(night, reading - 1).flow }

@@ -79,6 +79,10 @@ pub fn Tally.shut(edit self, valve: Valve, now: Moment) -> Bool {
     is_shut(self, valve) and shut_count(self) == old shut_count(self) + 1
   }
 
+  claim every other: Valve {
+    other == valve or is_shut(self, other) == is_shut(old self, other)
+  }
+
   claim result or identical(self, old self)
   claim @readings == old @readings
 
@@ -151,6 +155,10 @@ pub fn Tally.mark_still_shut(edit self, valve: Valve) -> Bool {
   claim result == old (@step_of(valve) is not none and not is_shut(self, valve))
   claim if result {
     is_shut(self, valve) and shut_count(self) == old shut_count(self) + 1
+  }
+
+  claim every other: Valve {
+    other == valve or is_shut(self, other) == is_shut(old self, other)
   }
 
   claim result or identical(self, old self)
