@@ -6,6 +6,7 @@ main { display: flex; flex: 1; flex-direction: column; gap: 0.625rem; padding: 0
 .map-frame { position: relative; display: none; flex: 1; min-height: 15rem; }
 .under-way .map-frame { min-height: 8rem; }
 .with-map .map-frame { display: block; }
+.work { outline: none; }
 .with-map .work { flex: none; }
 
 .tab-bar {

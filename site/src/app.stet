@@ -48,7 +48,7 @@ view Page() {
     <Counter/>
     <main class.with-map={@has_room_for_map} class.under-way={state.night.is_started()}>
       <div class="map-frame"><DistrictMap night={state.night} on.press={press_on_map(value)}/></div>
-      <div class="screen work">
+      <div class="screen work" tabindex="-1">
         if state.keypad is some(index) {
           <Keypad key={index} index={index}/>
         } else if state.night.is_started() {

@@ -1,6 +1,7 @@
 .valves { display: grid; flex: 1; grid-template-columns: repeat(4, minmax(0, 1fr)); gap: 0.5rem; }
 
 button.valve {
+  position: relative;
   flex-direction: column;
   gap: 0.125rem;
   padding: 0.375rem 0.125rem;
@@ -14,6 +15,9 @@ button.valve {
 button.valve.shut { background: var(--shut); color: var(--night); }
 button.valve.reopened { background: #14352a; color: var(--reopened); }
 button.valve[aria-current="step"] { border-color: var(--night); box-shadow: 0 0 0 3px var(--ink); }
+
+.flag { position: absolute; top: -4px; right: -4px; display: grid; padding: 0.25rem; border: 2px solid var(--night); border-radius: 50%; background: var(--risen); color: var(--night); }
+.valve .flag :global(svg) { width: 1rem; height: 1rem; }
 
 @media (min-width: 52rem) {
   .valves { grid-template-columns: 1fr 1fr; }

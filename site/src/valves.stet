@@ -1,5 +1,7 @@
+import icons { Icon }
 import ./district { Valve }
 import ./progress { Stage, position_of }
+import ./scores
 import ./state
 
 pub view Valves() {
@@ -41,6 +43,9 @@ view ValveButton(valve: Valve) {
     <strong>"{valve} "</strong>
     <span class="street">"{district.stretch_behind(valve).street} "</span>
     <small>{position.name}</small>
+    if scores.all_scores(state.night).any(score => score.valve == valve and score.has_risen()) {
+      <span class="flag" role="img" aria-label="The flow rose"><Icon name={icons.flag}/></span>
+    }
   </button>
 }
 

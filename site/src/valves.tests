@@ -76,3 +76,13 @@ test "a valve that's already dry isn't suggested" {
   step(tab, 8, "0.05")
   expect shown(tab, suggested).is_empty() and tab.is_visible("There's nothing left to cut off")
 }
+
+test "a valve whose reading rose has a flag until that's corrected" {
+  tab = open_with(["4.2", "4.1", "33"])
+  expect shown(tab, ".valve:has(.flag) strong") == ["2"]
+  tap(tab, "Readings")
+  tap(tab, css("#reading-2"))
+  enter(tab, "3.3")
+  tap(tab, "Valves")
+  expect tab.count(css(".flag")) == 0
+}

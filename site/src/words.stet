@@ -33,10 +33,7 @@ pub fn verdict(night: Tally) -> Verdict {
       headline: "Nothing was scored",
       detail: "No valve has a reading.",
     }
-    :too_early => Verdict {
-      headline: "Nothing scored yet",
-      detail: "Begin at the far end, with valve 1.",
-    }
+    :too_early => Verdict { headline: "Nothing scored yet", detail: "Work in from the far end." }
     :no_loss => Verdict {
       headline: "No sign of a leak",
       detail: "The homes' allowance covers the flow.",
