@@ -9,7 +9,7 @@ test "the keypad shows the drop or the rise before it's saved" {
   expect tab.is_visible("The last reading was 4.20 m³/h")
   expect tab.is_disabled("Save reading")
   key_in(tab, "41")
-  expect shown(tab, ".preview") == ["Rose 36.80"]
+  expect shown(tab, ".preview.risen") == ["Rose 36.80"]
   tab.click("Delete")
   key_in(tab, ".1")
   expect shown(tab, ".meter output, .preview") == ["4.1", "Down 0.10"]

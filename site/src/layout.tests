@@ -58,7 +58,7 @@ test "a small phone needs no scrolling to shut a valve and save its reading" {
 }
 
 fn bounce_on(tab: BrowserTab, target: Str) {
-  tab.point_at(target, 40.0, 40.0)
+  tab.point_at(target, 40.0, 20.0)
   for _ in 0..2 {
     tab.pointer_down()
     tab.pointer_up()
@@ -73,6 +73,8 @@ test "a glove that bounces presses once" {
   tab.resize(390, 844)
   bounce_on(tab, css("#valve-1"))
   expect tab.is_disabled("Save reading")
+  bounce_on(tab, "Wrong valve")
+  tap(tab, "Keep it")
   enter(tab, "4.1")
   tap(tab, "Start reopening")
   bounce_on(tab, css("#valve-1"))

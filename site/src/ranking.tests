@@ -34,6 +34,10 @@ test "stretches that one valve cut off together are named together" {
   step(tab, 3, "1")
   expect shown(tab, verdict)
     == ["Listen on Beacon Hill and 2 beyond it", "Losing 2,991 L/h along 1,160 m of main."]
+  step(tab, 5, "1")
+  step(tab, 6, "0.5")
+  tap(tab, "Ranking")
+  expect shown(tab, ".score h3")[1] == "Church Street and Orchard Way"
 }
 
 test "a rise is flagged, and casts doubt on the drop after it" {

@@ -49,6 +49,7 @@ test "a correction that's abandoned changes nothing" {
   tap(tab, "Readings")
   tap(tab, css("#reading-1"))
   key_in(tab, "9")
+  expect shown(tab, ".preview") == ["Rose 4.80"]
   tab.press("escape")
   expect shown(tab, ".reading strong") == ["4.20", "4.10"]
 }

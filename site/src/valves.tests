@@ -86,3 +86,15 @@ test "a valve whose reading rose has a flag until that's corrected" {
   tap(tab, "Valves")
   expect tab.count(css(".flag")) == 0
 }
+
+test "reopening goes by the order of shutting, and not by the valves' numbers" {
+  tab = open_with(["4.2"])
+  step(tab, 5, "4.1")
+  test_tabs.wait(10m)
+  step(tab, 2, "3.3")
+  test_tabs.wait(3m)
+  tap(tab, "Start reopening")
+  expect shown(tab, suggested) == ["2"]
+  tap_valve(tab, 5)
+  expect shown(tab, ".supply time") == ["3 minutes ago"]
+}
