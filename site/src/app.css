@@ -36,7 +36,7 @@ main { display: flex; flex: 1; flex-direction: column; gap: 0.625rem; padding: 0
 .tab-bar :global([aria-selected="true"]) { box-shadow: inset 0 3px var(--water); color: var(--water); }
 
 /* A short phone has no height to spare, so the buttons come first and the map is below them. */
-@media (max-height: 48rem) and (max-width: 51.99rem) {
+@media (max-height: 50rem) and (max-width: 51.99rem) {
   .under-way.with-map { padding-bottom: 4.5rem; }
   .under-way .map-frame { order: 1; flex: none; aspect-ratio: 380 / 262; }
   .with-map .tab-bar { position: fixed; z-index: 1; inset-inline: 0; margin: 0; }
