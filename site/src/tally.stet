@@ -181,7 +181,11 @@ pub fn Tally.finish(edit self, now: Moment) -> Bool {
   true
 }
 
-pub fn Tally.set_allowance(edit self, allowance: Allowance) { @allowance = allowance }
+pub fn Tally.set_allowance(edit self, allowance: Allowance) {
+  claim identical(self, Tally { ..old self, allowance })
+
+  @allowance = allowance
+}
 
 // The harm to rule out is that she drives away while a home has no water.
 pub proof fn nobody_is_left_dry(tally: Tally, stretch: district.Stretch) {
