@@ -127,3 +127,30 @@ pub proof fn a_drop_stays_behind_its_valve(night: Tally, step: Size, stretch: St
   require step + 1 < night.readings.size and score_at(night, step).stretches.has(stretch)
   claim stretch.route.has(night.closures[step].valve)
 }
+
+// Only a reading or the allowance moves a score. Working the valves never does.
+pub proof fn working_the_valves_changes_no_score(
+  night: Tally,
+  valve: Valve,
+  now: Moment,
+  step: Size,
+) {
+  require step < night.readings.size
+  claim every work: ValveWork {
+    score_at(worked(night, work, valve, now), step) == score_at(night, step)
+  }
+}
+
+type ValveWork = shut | reopen | mark_still_shut | finish
+
+spec fn worked(night: Tally, work: ValveWork, valve: Valve, now: Moment) -> Tally {
+  var changed = night
+  match work {
+    :shut => _ = changed.shut(valve, now)
+    :reopen => _ = changed.reopen(valve, now)
+    :mark_still_shut => _ = changed.mark_still_shut(valve)
+    :finish => _ = changed.finish(now)
+  }
+
+  changed
+}

@@ -70,6 +70,15 @@ spec fn is_shut(tally: Tally, valve: Valve) -> Bool {
   any closure in tally.closures { closure.valve == valve and closure.reopened_at is none }
 }
 
+// The same steps in the same order, but for when one valve was reopened.
+spec fn with_reopening(closures: [Closure], valve: Valve, reopened_at: Moment?) -> [Closure] {
+  closures.map(closure => if closure.valve == valve {
+    Closure { ..closure, reopened_at }
+  } else {
+    closure
+  })
+}
+
 // Each change below returns false, and leaves the tally alone, if it isn't allowed just now.
 
 // A valve counts as shut from the moment it's tapped, before it has a reading.
@@ -84,7 +93,11 @@ pub fn Tally.shut(edit self, valve: Valve, now: Moment) -> Bool {
   }
 
   claim result or identical(self, old self)
-  claim @readings == old @readings
+  claim if result {
+    @closures == old @closures + [Closure { valve, shut_at: now }]
+  }
+
+  claim @readings == old @readings and @allowance == old @allowance
 
   if not @is_stepping() or @needs_reading() or @step_of(valve) is not none { return false }
   @closures.push(Closure { valve, shut_at: now })
@@ -95,7 +108,7 @@ pub fn Tally.shut(edit self, valve: Valve, now: Moment) -> Bool {
 pub fn Tally.record(edit self, reading: Reading) -> Bool {
   claim result == old (@is_stepping() and @needs_reading())
   claim if result { @readings == old @readings + [reading] } else { identical(self, old self) }
-  claim @closures == old @closures
+  claim identical(self, Tally { ..old self, readings: @readings })
 
   if not @is_stepping() or not @needs_reading() { return false }
   @readings.push(reading)
@@ -109,7 +122,7 @@ pub fn Tally.correct(edit self, index: Size, reading: Reading) -> Bool {
     @readings[i] == if i == index { reading } else { (old @readings)[i] }
   }
 
-  claim @closures == old @closures and @allowance == old @allowance
+  claim identical(self, Tally { ..old self, readings: @readings })
 
   if index >= @readings.size { return false }
   @readings[index] = reading
@@ -122,6 +135,7 @@ pub fn Tally.take_back(edit self, valve: Valve) -> Bool {
   claim if result { @closures == old @closures[..@closures.size - 1] }
   claim if result { @readings == old @readings[..@closures.size] }
   claim result or identical(self, old self)
+  claim identical(self, Tally { ..old self, readings: @readings, closures: @closures })
 
   if not @is_stepping() or @closures.last()?.valve != valve { return false }
   @readings.truncate(@closures.size)
@@ -142,7 +156,8 @@ pub fn Tally.reopen(edit self, valve: Valve, now: Moment) -> Bool {
     identical(self, old self)
   }
 
-  claim @readings == old @readings
+  claim if result { @closures == with_reopening(old @closures, valve, now) }
+  claim identical(self, Tally { ..old self, closures: @closures })
 
   step = @step_of(valve) else return false
   if not @closures[step].is_shut() { return false }
@@ -162,7 +177,8 @@ pub fn Tally.mark_still_shut(edit self, valve: Valve) -> Bool {
   }
 
   claim result or identical(self, old self)
-  claim @readings == old @readings
+  claim if result { @closures == with_reopening(old @closures, valve, none) }
+  claim @readings == old @readings and @allowance == old @allowance
 
   step = @step_of(valve) else return false
   if @closures[step].is_shut() { return false }
@@ -174,7 +190,7 @@ pub fn Tally.mark_still_shut(edit self, valve: Valve) -> Bool {
 pub fn Tally.finish(edit self, now: Moment) -> Bool {
   claim result == old (not @is_finished() and shut_count(self) == 0)
   claim if result { @finished_at == now } else { identical(self, old self) }
-  claim @closures == old @closures and @readings == old @readings
+  claim identical(self, Tally { ..old self, finished_at: @finished_at })
 
   if @is_finished() or @closures.any(closure => closure.is_shut()) { return false }
   @finished_at = now
