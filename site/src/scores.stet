@@ -36,6 +36,13 @@ pub fn Score.loss_per_km(self) -> Int {
 
 // Returns the stretches behind a valve that still have water. With no valve, that's all that do.
 fn supplied_through(valve: Valve?, already_shut: [Closure]) -> List<Stretch> {
+  claim every stretch: Stretch { result.count_of(stretch) <= 1 }
+  claim every stretch: Stretch {
+    is_behind = if valve is some(through) { stretch.route.has(through) } else { true }
+    result.has(stretch)
+      == (is_behind and every closure in already_shut { not stretch.route.has(closure.valve) })
+  }
+
   shut = already_shut.map(closure => closure.valve)
   supplied = Stretch.all.filter(stretch => stretch.has_water(shut))
   through = valve else return supplied
@@ -53,6 +60,20 @@ pub fn score_at(night: Tally, step: Size) -> Score {
   claim result.has_risen()
     == (step + 1 < night.readings.size and night.readings[step + 1] > night.readings[step])
 
+  claim result.step == step and result.allowance == night.allowance
+  claim if step + 1 < night.readings.size {
+    result.valve == night.closures[step].valve
+  } else {
+    result.valve is none
+  }
+
+  // A drop goes to every stretch that its valve cut off, once each, and to no other.
+  claim every stretch: Stretch {
+    result.stretches.has(stretch) == is_scored_at(night, step, stretch)
+  }
+
+  claim every stretch: Stretch { result.stretches.count_of(stretch) <= 1 }
+
   is_last = step + 1 == night.readings.size
   flow_after: Flow = if is_last { 0 } else { night.readings[step + 1] }
   valve: Valve? = if is_last { none } else { night.closures[step].valve }
@@ -63,6 +84,16 @@ pub fn score_at(night: Tally, step: Size) -> Score {
     stretches: supplied_through(valve, night.closures[..step]),
     allowance: night.allowance,
   }
+}
+
+// A stretch is scored at the last reading that it had water for.
+spec fn is_scored_at(night: Tally, step: Int, stretch: Stretch) -> Bool {
+  had_water(night, step, stretch)
+    and (step + 1 == night.readings.size or not had_water(night, step + 1, stretch))
+}
+
+spec fn had_water(night: Tally, reading: Int, stretch: Stretch) -> Bool {
+  every earlier in 0..reading { not stretch.route.has(night.closures[earlier].valve) }
 }
 
 pub fn all_scores(night: Tally) -> List<Score> {
@@ -92,6 +123,22 @@ pub fn ranking(night: Tally) -> List<Score> {
   var ranked = all_scores(night).filter(score => not score.stretches.is_empty())
   ranked.sort_by(score => -score.loss_per_km())
   ranked
+}
+
+pub proof fn each_stretch_is_ranked_once(night: Tally, stretch: Stretch) {
+  require night.is_started()
+  claim ranking(night).count(score => score.stretches.has(stretch)) == 1
+
+  is_scored_once_dry(night, night.readings.size, stretch)
+}
+
+// The first scores hold a stretch once if it's dry by then, or if they're all the scores.
+proof fn is_scored_once_dry(night: Tally, steps: Size, stretch: Stretch) {
+  require night.is_started() and steps <= night.readings.size
+  claim all_scores(night)[..steps].count(score => score.stretches.has(stretch))
+    == if steps < night.readings.size and had_water(night, steps, stretch) { 0 } else { 1 }
+
+  if steps > 0 { is_scored_once_dry(night, steps - 1, stretch) }
 }
 
 pub proof fn a_correction_changes_only_its_neighbors(
