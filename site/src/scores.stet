@@ -24,14 +24,36 @@ pub fn Score.metres(self) -> Int { @stretches.sum(stretch => stretch.metres) }
 pub fn Score.homes(self) -> Int { @stretches.sum(stretch => stretch.homes) }
 
 // This and the next two are in litres an hour.
-pub fn Score.litres(self) -> Int { @flow.units * 10 }
+pub fn Score.litres(self) -> Int {
+  // A flow counts hundredths of a cubic metre, and a cubic metre is 1,000 litres.
+  claim result * 100 == @flow.units * 1000
 
-pub fn Score.home_use(self) -> Int { (@homes() * @allowance.units + 5) / 10 }
+  @flow.units * 10
+}
 
-pub fn Score.loss(self) -> Int { @litres() - @home_use() }
+pub fn Score.home_use(self) -> Int {
+  // Every home gets the allowance, which counts tenths of a litre.
+  claim is_nearest(result, @stretches.sum(stretch => stretch.homes) * @allowance.units, 10)
+
+  (@homes() * @allowance.units + 5) / 10
+}
+
+pub fn Score.loss(self) -> Int {
+  claim result + @home_use() == @litres()
+
+  @litres() - @home_use()
+}
 
 pub fn Score.loss_per_km(self) -> Int {
+  spec metres = @stretches.sum(stretch => stretch.metres)
+  claim if not @stretches.is_empty() { is_nearest(result, @loss() * 1000, metres) }
+
   if @metres() == 0 { 0 } else { (@loss() * 1000 + @metres() / 2).floor_div(@metres()) }
+}
+
+// Whether `figure` is the whole number that's nearest to a fraction. A half goes up.
+spec fn is_nearest(figure: Int, numerator: Int, denominator: Int) -> Bool {
+  -denominator < 2 * (figure * denominator - numerator) <= denominator
 }
 
 // Returns the stretches behind a valve that still have water. With no valve, that's all that do.
@@ -119,9 +141,14 @@ pub fn total_drop(night: Tally) -> Flow {
 pub fn ranking(night: Tally) -> List<Score> {
   claim is_permutation(result, all_scores(night).filter(score => not score.stretches.is_empty()))
   claim every i in 1..result.size { result[i - 1].loss_per_km() >= result[i].loss_per_km() }
+  claim every i in 1..result.size {
+    if result[i - 1].loss_per_km() == result[i].loss_per_km() {
+      result[i - 1].step <= result[i].step
+    }
+  }
 
   var ranked = all_scores(night).filter(score => not score.stretches.is_empty())
-  ranked.sort_by(score => -score.loss_per_km())
+  ranked.sort_by(score => (-score.loss_per_km(), score.step))
   ranked
 }
 
