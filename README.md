@@ -19,7 +19,7 @@ Everything is saved on the phone as you go. While a valve is shut, the page asks
 
 ## How it scores
 
-- Readings are in m³/h, from 0 to 999.99. A stretch's loss is its drop, less 1.7 L/h for each home. You can change that allowance for one test. Stretches rank by loss per km, to the nearest litre an hour, and ties stay in the order that they were cut off.
+- Readings are in m³/h, from 0 to 999.99. A stretch's loss is its drop, less 1.7 L/h for each home. You can change that allowance for one test. Stretches rank by loss per km, to the nearest litre an hour, and ties stay in the order that they were cut off. Any loss counts as at least 1 L/h per km.
 - Whatever is still on supply is ranked too, as one row, on the latest reading. While that row leads, the banner says that the worst is still ahead. It's an average, so an early "Listen on…" can be overtaken by a later step.
 - There's no threshold for a leak. The banner names the worst stretch if it has any loss at all, and gives the amount.
 - A valve that's shut out of order is scored with everything that it cut off, as one row. One that was already dry blames no street, and the banner warns if the flow moved.

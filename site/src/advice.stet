@@ -11,25 +11,72 @@ pub type Advice =
   | not_cut_off(Score)
 
 pub fn advise(night: Tally) -> Advice {
+  claim (result is :too_early) == (night.readings.size < 2)
+  claim (result is :no_loss) == (night.readings.size >= 2 and not is_losing_water(night))
   claim if result is :listen(score) { scores.ranking(night).first() == score }
+
+  // The only reason to name no street is that the worst is several which no valve has cut off.
+  claim if result is :listen(score) { score.valve is not none or score.stretches.size == 1 }
+  claim if result is :not_cut_off(score) {
+    scores.ranking(night).first() == score
+      and score.loss() > 0
+      and score.valve is none
+      and score.stretches.size > 1
+  }
 
   // She's never sent to a street whose flow rose, or whose homes explain all of its drop.
   claim if result is :listen(score) { not score.has_risen() and score.litres() > score.home_use() }
 
   if night.readings.size < 2 { return :too_early }
   worst = scores.ranking(night).first() else return :too_early
+  prove every score in scores.all_scores(night) {
+    if not score.stretches.is_empty() { worst.loss_per_km() >= score.loss_per_km() }
+  } by {
+    scores.the_worst_is_ranked_first(night, score)
+  }
+
   if worst.loss() <= 0 { return :no_loss }
   if worst.is_untested() { :not_cut_off(worst) } else { :listen(worst) }
 }
 
+pub spec fn is_losing_water(night: Tally) -> Bool {
+  any score in scores.all_scores(night) {
+    not score.stretches.is_empty() and score.litres() > score.home_use()
+  }
+}
+
+// The harm is that she cuts off the only leak, and isn't sent to it.
+pub proof fn a_lone_leak_is_found(night: Tally, step: Size) {
+  require step + 1 < night.readings.size
+
+  spec leak = scores.score_at(night, step)
+
+  require not leak.stretches.is_empty() and leak.loss() > 0
+  require every other in 0..night.readings.size {
+    other == step or scores.score_at(night, other).loss() <= 0
+  }
+
+  claim advise(night) == :listen(leak)
+}
+
 // Whatever made a reading rise may have stopped by the next one, which would swell that drop.
 pub fn follows_a_rise(night: Tally, score: Score) -> Bool {
+  require score.step < night.readings.size
+  claim result == (score.step > 0 and night.readings[score.step] > night.readings[score.step - 1])
+
   score.step > 0 and scores.score_at(night, score.step - 1).has_risen()
 }
 
 // Shutting a valve that has no water shouldn't move the meter. If it did, a reading is wrong or an
 // earlier valve is letting water by, and the ranking has missed that flow.
 pub fn valve_with_stray_drop(night: Tally) -> Valve? {
+  spec strays =
+    scores.all_scores(night).filter(score => score.stretches.is_empty() and score.flow != 0)
+  claim (result is none) == strays.is_empty()
+  claim if result is some(valve) {
+    any score in strays { score.valve == valve }
+  }
+
   scores.all_scores(night)
     .first_where(score => score.stretches.is_empty() and score.flow != 0)?.valve
 }

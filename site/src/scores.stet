@@ -44,11 +44,22 @@ pub fn Score.loss(self) -> Int {
   @litres() - @home_use()
 }
 
+// A loss never rounds down to 0, where it could rank behind a stretch that loses nothing.
 pub fn Score.loss_per_km(self) -> Int {
   spec metres = @stretches.sum(stretch => stretch.metres)
-  claim if not @stretches.is_empty() { is_nearest(result, @loss() * 1000, metres) }
+  claim if not @stretches.is_empty() {
+    if 0 < @loss() * 1000 < metres {
+      result == 1
+    } else {
+      is_nearest(result, @loss() * 1000, metres)
+    }
+  }
 
-  if @metres() == 0 { 0 } else { (@loss() * 1000 + @metres() / 2).floor_div(@metres()) }
+  claim (result > 0) == (@loss() > 0 and not @stretches.is_empty())
+
+  if @metres() == 0 { return 0 }
+  nearest = (@loss() * 1000 + @metres() / 2).floor_div(@metres())
+  if @loss() > 0 { max(nearest, 1) } else { nearest }
 }
 
 // Whether `figure` is the whole number that's nearest to a fraction. A half goes up.
@@ -150,6 +161,13 @@ pub fn ranking(night: Tally) -> List<Score> {
   var ranked = all_scores(night).filter(score => not score.stretches.is_empty())
   ranked.sort_by(score => (-score.loss_per_km(), score.step))
   ranked
+}
+
+pub proof fn the_worst_is_ranked_first(night: Tally, score: Score) {
+  require all_scores(night).has(score)
+  claim if not score.stretches.is_empty() {
+    ranking(night).first() is some(worst) and worst.loss_per_km() >= score.loss_per_km()
+  }
 }
 
 pub proof fn each_stretch_is_ranked_once(night: Tally, stretch: Stretch) {
