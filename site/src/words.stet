@@ -16,6 +16,8 @@ pub fn figure(number: Int) -> Text { number.with_commas().replace("-", "−") }
 
 // Several stretches go by the one that's nearest the meter, which is listed last.
 pub fn place(score: Score) -> Text {
+  claim if score.stretches is [only] { result == only.street }
+
   if score.is_untested() { return "{score.stretches.size} stretches not cut off" }
   match score.stretches.reversed() {
     [] => "Already cut off"
@@ -28,6 +30,10 @@ pub fn place(score: Score) -> Text {
 pub data Verdict { headline: Text, detail: Text }
 
 pub fn verdict(night: Tally) -> Verdict {
+  claim (result.headline == "No sign of a leak")
+    == (night.readings.size >= 2 and not advice.is_losing_water(night))
+  claim if advice.advise(night) is :listen(score) { result.headline == "Listen on {place(score)}" }
+
   match advice.advise(night) {
     :too_early if not night.is_stepping() => Verdict {
       headline: "Nothing was scored",
