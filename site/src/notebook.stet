@@ -1,7 +1,7 @@
 // Everything that's kept on the phone.
 import json { Json }
-import ./district { Stretch }
-import ./tally { Tally }
+import ./district { Stretch, Valve }
+import ./tally { Allowance, Reading, Tally, is_shut }
 
 pub data Notebook is Json {
   current: Tally = Tally(),
@@ -10,8 +10,72 @@ pub data Notebook is Json {
   practice_leak: Stretch? = none,
 }
 
+// All that a tap can do to the notebook.
+pub type Change =
+  | set_practice(leak: Stretch?)
+  | record(index: Size, reading: Reading)
+  | correct(index: Size, reading: Reading)
+  | set_allowance(Allowance)
+  | shut(Valve)
+  | take_back(Valve)
+  | reopen(Valve)
+  | mark_still_shut(Valve)
+  | finish
+  | turn_page
+
+// Returns false if the change isn't allowed just now. These claims also bind any change that's
+// added later.
+pub fn Notebook.apply(edit self, change: Change, now: Moment) -> Bool {
+  claim result or identical(self, old self)
+
+  // A valve joins or leaves the count only by a change that names it.
+  claim every valve: Valve {
+    is_shut(@current, valve)
+      == if is_shut(old @current, valve) {
+        change != :reopen(valve) and not (result and change == :take_back(valve))
+      } else {
+        result and (change == :shut(valve) or change == :mark_still_shut(valve))
+      }
+  }
+
+  // A real test never becomes a practice, which wouldn't be kept.
+  claim if old (@current.is_started() and @practice_leak is none) { @practice_leak is none }
+
+  // No earlier test is ever changed or lost.
+  claim every at, kept in old @earlier { @earlier.get(at) == kept }
+
+  // A reading stays until she corrects it, takes back its valve or puts the finished test away.
+  claim every index, reading in old @current.readings {
+    @current.readings.get(index) == reading or match change {
+      :correct(corrected, _) => index == corrected
+      :take_back(_) => index == old @current.closures.size
+      :turn_page => old @current.is_finished()
+      else => false
+    }
+  }
+
+  match change {
+    :set_practice(leak) => {
+      @set_practice(leak)
+      true
+    }
+    :record(index, reading) => index == @current.readings.size and @current.record(reading)
+    :correct(index, reading) => @current.correct(index, reading)
+    :set_allowance(allowance) => {
+      @current.set_allowance(allowance)
+      true
+    }
+    :shut(valve) => @current.shut(valve, now)
+    :take_back(valve) => @current.take_back(valve)
+    :reopen(valve) => @current.reopen(valve, now)
+    :mark_still_shut(valve) => @current.mark_still_shut(valve)
+    :finish => @current.finish(now)
+    :turn_page => @turn_page()
+  }
+}
+
 // Once a test has a reading, it stays real or stays a practice.
-pub fn Notebook.set_practice(edit self, leak: Stretch?) {
+fn Notebook.set_practice(edit self, leak: Stretch?) {
   claim @practice_leak == if @current.is_started() { old @practice_leak } else { leak }
   claim identical(self, Notebook { ..old self, practice_leak: @practice_leak })
 
@@ -19,7 +83,7 @@ pub fn Notebook.set_practice(edit self, leak: Stretch?) {
 }
 
 // Puts a finished test away and begins a blank one. It's kept if it was real and shut a valve.
-pub fn Notebook.turn_page(edit self) -> Bool {
+fn Notebook.turn_page(edit self) -> Bool {
   claim result == old @current.is_finished()
   claim if result {
     @current == Tally() and @practice_leak is none

@@ -3,7 +3,7 @@ import storage
 import widgets/dialog
 import widgets/toasts
 import ./district { Valve }
-import ./notebook { Notebook }
+import ./notebook { Change, Notebook }
 import ./progress { next_valve, stage_of, position_of }
 import ./tally { Allowance, Reading, Tally }
 
@@ -57,30 +57,33 @@ fn reset_screen() {
   close_keypad()
 }
 
+fn save(change: Change) -> Bool {
+  now = Clock.now()
+  @saved.change(it => it.apply(change, now))
+}
+
 pub fn start_test() {
-  @saved.change(it => it.set_practice(none))
+  _ = save(:set_practice(none))
   open_keypad(0)
 }
 
 pub fn start_practice() {
   leak = district.stretch_behind(district.valves[Random.below(district.valves.size)])
-  @saved.change(it => it.set_practice(leak))
+  _ = save(:set_practice(leak))
   open_keypad(0)
 }
 
 pub fn save_reading(index: Size, reading: Reading) {
   if index < @night.readings.size {
-    _ = @saved.change(it => it.current.correct(index, reading))
+    _ = save(:correct(index, reading))
   } else {
-    _ = @saved.change(it => index == it.current.readings.size and it.current.record(reading))
+    _ = save(:record(index, reading))
   }
 
   close_keypad()
 }
 
-pub fn set_allowance(allowance: Allowance) {
-  @saved.change(it => it.current.set_allowance(allowance))
-}
+pub fn set_allowance(allowance: Allowance) { _ = save(:set_allowance(allowance)) }
 
 pub fn press_valve(valve: Valve) {
   match (position_of(@night, valve), @stage) {
@@ -100,13 +103,11 @@ fn refuse(valve: Valve, reason: Str) {
 }
 
 fn shut(valve: Valve) {
-  now = Clock.now()
-  if @saved.change(it => it.current.shut(valve, now)) { open_keypad(@night.readings.size) }
+  if save(:shut(valve)) { open_keypad(@night.readings.size) }
 }
 
 fn reopen(valve: Valve) {
-  now = Clock.now()
-  _ = @saved.change(it => it.current.reopen(valve, now))
+  _ = save(:reopen(valve))
   close_keypad()
 }
 
@@ -116,12 +117,11 @@ pub fn choose_to_reopen(is_chosen: Bool) {
 }
 
 pub fn finish() {
-  now = Clock.now()
-  if @saved.change(it => it.current.finish(now)) { choose_to_reopen(false) }
+  if save(:finish) { choose_to_reopen(false) }
 }
 
 pub fn begin_new_test() {
-  if @saved.change(it => it.turn_page()) { reset_screen() }
+  if save(:turn_page) { reset_screen() }
 }
 
 fn ask(question: Str, detail: Str, yes: Str, no: Str) -> Bool {
@@ -145,7 +145,7 @@ action ask_if_still_shut(valve: Valve) {
 
   detail = "It's marked as reopened. If that was a slip, it goes back in the count."
   if await ask("Is valve {valve} still shut?", detail, "Still shut", "It's open") {
-    if @saved.change(it => it.current.mark_still_shut(valve)) { choose_to_reopen(true) }
+    if save(:mark_still_shut(valve)) { choose_to_reopen(true) }
   }
 }
 
@@ -155,7 +155,7 @@ pub action ask_to_take_back(valve: Valve) {
   detail =
     "Only do this if valve {valve} is open. It leaves the count, along with any reading for it."
   if await ask("Take back valve {valve}?", detail, "It's open", "Keep it") {
-    _ = @saved.change(it => it.current.take_back(valve))
+    _ = save(:take_back(valve))
     close_keypad()
   }
 }

@@ -66,7 +66,7 @@ pub spec fn shut_count(tally: Tally) -> Int {
   tally.closures.count(closure => closure.reopened_at is none)
 }
 
-spec fn is_shut(tally: Tally, valve: Valve) -> Bool {
+pub spec fn is_shut(tally: Tally, valve: Valve) -> Bool {
   any closure in tally.closures { closure.valve == valve and closure.reopened_at is none }
 }
 
