@@ -18,6 +18,23 @@ import ./welcome { Welcome }
 // There may be no signal in the street.
 const config = site.Config { base: "./", offline: site.Offline {} }
 
+// These two bind every tap, even on a button that's added later. The first leaves no way round the
+// claims of `Notebook.apply`.
+claim never uses Storage except [Storage.get, state.save]
+
+// Unless she's reopening, a valve leaves the count only once she has said that it's open.
+claim before state.save(change) {
+  match change {
+    :take_back(valve) =>
+      dialog.confirm("Take back valve {valve}?", accept: "It's open") returned true
+    :reopen(valve) => state.is_reopening returned true
+      or dialog.confirm("Have you reopened valve {valve}?", accept: "It's open") returned true
+    :mark_still_shut(valve) =>
+      dialog.confirm("Is valve {valve} still shut?", accept: "Still shut") returned true
+    else => true
+  }
+}
+
 table Screen | label: Str {
   valves     | "Valves"
   ranking    | "Ranking"

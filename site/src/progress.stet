@@ -5,6 +5,13 @@ import ./tally { Tally }
 pub type Stage = unstarted | shutting | waiting(Valve) | reopening | finished
 
 pub fn stage_of(night: Tally, chose_to_reopen: Bool) -> Stage {
+  // A valve is reopened with no question in this stage, so she has to have begun it herself.
+  claim if result == :reopening {
+    chose_to_reopen or any closure in night.closures { closure.reopened_at is not none }
+  }
+
+  claim if result == :finished { tally.shut_count(night) == 0 }
+
   if not night.is_started() { return :unstarted }
   if night.is_finished() { return :finished }
   if chose_to_reopen or not night.is_stepping() { return :reopening }

@@ -57,6 +57,7 @@ fn reset_screen() {
   close_keypad()
 }
 
+// Nothing else may write to the store.
 fn save(change: Change) -> Bool {
   now = Clock.now()
   @saved.change(it => it.apply(change, now))
@@ -88,7 +89,7 @@ pub fn set_allowance(allowance: Allowance) { _ = save(:set_allowance(allowance))
 pub fn press_valve(valve: Valve) {
   match (position_of(@night, valve), @stage) {
     (:reopened, _) => ask_if_still_shut(valve)
-    (:shut, :reopening) => reopen(valve)
+    (:shut, _) if is_reopening() => reopen(valve)
     (:shut, _) => ask_if_reopened(valve)
     (:open, :shutting) => shut(valve)
     (:open, :unstarted) => refuse(valve, "Enter the starting flow first.")
@@ -97,6 +98,9 @@ pub fn press_valve(valve: Valve) {
     (:open, :finished) => refuse(valve, "This test has finished.")
   }
 }
+
+// This is a function so that the claim in app.stet can ask what it returned.
+fn is_reopening() -> Bool { @stage == :reopening }
 
 fn refuse(valve: Valve, reason: Str) {
   toasts.show("Valve {valve} isn't counted as shut. {reason}")
