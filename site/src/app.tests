@@ -35,12 +35,45 @@ test "two tabs can't both enter the same reading" {
   expect shut_count(second) == "2"
 }
 
-test "valves are still counted when the phone's storage is full" {
+const unsaved = "This phone can't save. Write down the shut valves."
+
+test "valves are still counted when the phone's storage is full, and she's warned throughout" {
   tab = open_with(["4.2"])
+  expect shown(tab, "[role=alert]").is_empty()
   tab.set_storage_full(true)
-  step(tab, 1, "4.1")
-  step(tab, 2, "3.3")
+  tap_valve(tab, 1)
+  expect shown(tab, "[role=alert]") == [unsaved]
+  always(
+    () => tab.is_visible(unsaved),
+    () => {
+      enter(tab, "4.1")
+      tab.hide()
+      wait(10m)
+      tab.show()
+      step(tab, 2, "3.3")
+    },
+  )
   expect shut_count(tab) == "2"
+}
+
+test "a reload loses only what she was warned of" {
+  tab = open_with(["4.2", "4.1"])
+  tab.set_storage_full(true)
+  tap_valve(tab, 2)
+  expect shut_count(tab) == "2" and tab.is_visible(unsaved)
+  tab.reload()
+  expect shown(tab, ".valve.shut strong") == ["1"]
+}
+
+test "once there's room, the next change saves all that was missed, and the warning goes" {
+  tab = open_with(["4.2", "4.1"])
+  tab.set_storage_full(true)
+  step(tab, 2, "3.3")
+  tab.set_storage_full(false)
+  tap_valve(tab, 3)
+  expect not tab.is_visible(unsaved)
+  tab.reload()
+  expect shut_count(tab) == "3"
 }
 
 test "a saved test that can't be read doesn't pass for one with no valve shut" {

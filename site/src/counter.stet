@@ -21,7 +21,11 @@ pub view Counter() {
       }
     </h1>
     <p class="supply">
-      if state.night.closures.first_where(closure => closure.is_shut()) is some(oldest) {
+      if state.is_unsaved {
+        <span class="unsaved" role="alert">
+          "This phone can't save. Write down the shut valves."
+        </span>
+      } else if state.night.closures.first_where(closure => closure.is_shut()) is some(oldest) {
         <span>"{district.homes_without_water(state.shut_valves)} homes without water"</span>
         <span>"First shut: " <RelativeTime at={oldest.shut_at} is_past={true}/></span>
       } else {

@@ -57,6 +57,20 @@ test "a small phone needs no scrolling to shut a valve and save its reading" {
   expect last.y + last.height <= tab.bounding_box("Valves").y < 600.0
 }
 
+test "the warning of a full store is in sight, and leaves the keypad where it was" {
+  tab = open_with(["4.2"])
+  tab.resize(360, 640)
+  tap_valve(tab, 1)
+  save = tab.bounding_box("Save reading")
+  enter(tab, "4.1")
+  tab.set_storage_full(true)
+  tap_valve(tab, 2)
+  check_screen(tab)
+  warning = tab.bounding_box(css("[role=alert]"))
+  expect 0.0 <= warning.y and warning.y + warning.height <= tab.bounding_box("Close the keypad").y
+  expect tab.bounding_box("Save reading") == save
+}
+
 fn bounce_on(tab: BrowserTab, target: Str) {
   tab.point_at(target, 40.0, 20.0)
   for _ in 0..2 {

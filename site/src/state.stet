@@ -7,14 +7,21 @@ import ./notebook { Change, Notebook }
 import ./progress { next_valve, stage_of, position_of }
 import ./tally { Allowance, Reading, Tally }
 
-// The `:unsent` area outlasts a killed browser, which mustn't forget a shut valve.
-live saved =
-  storage.slot("step-test", Notebook {}, area: :unsent, on.outside_change: reset_screen())
+// The `:unsent` area outlasts a killed browser, which mustn't forget a shut valve. Stet's
+// notice of a failed save would cover the keypad, so the counter has a warning of its own.
+live saved = storage.slot(
+  "step-test",
+  Notebook {},
+  area: :unsent,
+  shows_notice: false,
+  on.outside_change: reset_screen(),
+)
 
 pub live night = @saved.value.current
 pub live earlier = @saved.value.earlier
 pub live practice_leak = @saved.value.practice_leak
 pub live is_unreadable = @saved.is_unreadable
+pub live is_unsaved = @saved.has_failed
 pub live shut_valves = @night.shut_valves()
 pub live stage = stage_of(@night, @chose_to_reopen)
 pub live suggested_valve = next_valve(@night, @stage)
