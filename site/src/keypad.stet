@@ -50,7 +50,9 @@ pub view Keypad(index: Size) {
     </div>
     <div class="keys">
       for key in keys {
-        <button class="big" on.click={@typed = typing.with_key(@typed, key)}>{key}</button>
+        <button class="big" on.click={@typed = typing.with_key(@typed, key)}>
+          <span>{key}</span>
+        </button>
       }
       <button class="big" aria-label="Delete" on.click={@typed = typing.without_last_key(@typed)}>
         <Icon name={icons.delete}/>

@@ -1,17 +1,44 @@
 // These measure the page, so they run in Chromium.
 import test_tabs { BrowserTab, css, open_tab, wait }
-import ./driving { enter, key_in, open_with, shut_count, step, tap, tap_valve }
+import ./driving {
+  enter, key_in, open_whole_night, open_with, reopen_and_finish, shown, shut_count, step, tap,
+  tap_valve,
+}
 
 with test_tabs
 
 const glove_pixels = 56.0
+
+// Every element with no others in it, and those that mix text with other elements.
+const lettering =
+  "body :is(:not(:has(*)), p, h1, h2, h3, span, small, strong):not(.count, .count strong)"
+
+// Returns each text with a digit in it, other than the count, and the most that one of its lines
+// can measure. Text may wrap, but a character is on average at least a quarter as wide as its line
+// is tall.
+fn other_figures(tab: BrowserTab) -> List<(Text, F64)> {
+  texts = shown(tab, lettering)
+  boxes = tab.bounding_boxes(css(lettering))
+  expect texts.size == boxes.size
+
+  var figures = List<(Text, F64)>()
+  for at, text in texts {
+    if not text.bytes.any(byte => byte.is_digit()) { continue }
+    area_each = boxes[at].width * boxes[at].height / F64(text.char_count())
+    figures.push((text, min(boxes[at].height, (area_each * 4.0).sqrt())))
+  }
+
+  figures
+}
 
 fn check_screen(tab: BrowserTab) {
   expect not tab.overflows_horizontally(css("html"))
   count = tab.bounding_box(css(".count strong"))
   expect 0.0 <= count.y < 20.0
 
-  // The other large figures are in these elements.
+  expect other_figures(tab).filter(((_, size)) => size * 1.5 >= count.height) == []
+
+  // These never wrap, so their boxes can be compared directly.
   for figure in tab.bounding_boxes(css("main :is(strong, output, dd, text)")) {
     expect figure.height * 1.5 < count.height
   }
@@ -42,6 +69,26 @@ test "on every screen, the count is in sight and largest, and the buttons suit a
   for target in targets {
     tap(tab, target)
     check_screen(tab)
+  }
+}
+
+test "the count is largest beside a whole night's banner and report, and can't be scrolled away" {
+  set_time_limit(120s)
+  tab = open_whole_night()
+  reopen_and_finish(tab, [8, 7, 6, 5, 4, 3, 2, 1])
+  for (width, height) in [(360, 640), (390, 844), (1280, 800)] {
+    tab.resize(width, height)
+    for screen in ["Ranking", "Readings", "Valves"] {
+      tap(tab, screen)
+      tab.scroll_by(css("header"), 0.0, 2000.0)
+      check_screen(tab)
+    }
+
+    tap(tab, "See the report")
+    check_screen(tab)
+    measured = other_figures(tab).map(figure => figure.0)
+    for text in shown(tab, ".verdict p, .report p, .report td") { expect measured.has(text) }
+    tap(tab, "Close")
   }
 }
 
