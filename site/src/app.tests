@@ -1,5 +1,11 @@
-import test_tabs { css, open_tab, wait }
-import ./driving { enter, key_in, open_with, shown, shut_count, step, tap, tap_valve }
+import json
+import test_tabs { BrowserTab, css, open_tab, wait }
+import ./driving {
+  enter, key_in, open_with, reopen_and_finish, shown, shut_count, step, tap, tap_valve,
+}
+import ./examples { stepped, two_am }
+import ./notebook { Notebook }
+import ./tally { Tally }
 
 with test_tabs
 
@@ -33,6 +39,48 @@ test "two tabs can't both enter the same reading" {
   tap_valve(first, 2)
   expect first.is_visible("The last reading was 4.10 m³/h")
   expect shut_count(second) == "2"
+}
+
+test "she's told if a valve is still shut but another tab has put its test away" {
+  first = open_with(["4.2", "4.1"])
+  reopen_and_finish(first, [1])
+  tap_valve(first, 1)
+  tap(open_tab("/"), "New test")
+  tap(first, "Still shut")
+  expect first.is_visible("Valve 1 isn't counted as shut. Another tab has changed the test.")
+}
+
+// Saves as another tab would while this one is frozen, so that its screen is out of date.
+fn save_unheard(tab: BrowserTab, current: Tally) {
+  tab.store(:unsent, "step-test", json.encode(Notebook { current }), is_heard: false)
+}
+
+test "a stale tab can't finish a test in which another has shut a valve" {
+  tab = open_with(["4.2"])
+  save_unheard(tab, stepped(4.20, [(1, 4.10)]))
+  tap(tab, "Finish the test")
+  expect shut_count(tab) == "1" and tab.is_visible("Start reopening")
+}
+
+test "a stale tab can't finish a blank test, which could then never begin" {
+  tab = open_with(["4.2"])
+  save_unheard(tab, Tally())
+  tap(tab, "Finish the test")
+  tap(tab, "Start the test")
+  enter(tab, "4")
+  expect tab.is_visible("Tap the valve you've just shut")
+}
+
+test "a stale tab says that a valve isn't counted, unless the other tab has counted it" {
+  valve = each(1, 2)
+  tab = open_with(["4.2"])
+  var waiting = stepped(4.20, [])
+  expect waiting.shut(1, two_am())
+  save_unheard(tab, waiting)
+  tap_valve(tab, valve)
+  expect shut_count(tab) == "1"
+  expect tab.is_visible("Valve {valve} isn't counted as shut. Another tab has changed the test.")
+    == (valve == 2)
 }
 
 const unsaved = "This phone can't save. Write down the shut valves."

@@ -38,6 +38,14 @@ pub fn Notebook.apply(edit self, change: Change, now: Moment) -> Bool {
       }
   }
 
+  // A blank test mustn't finish, since it could then never take its starting flow.
+  claim if change == :finish {
+    result
+      == old (@current.is_started()
+        and not @current.is_finished()
+        and tally.shut_count(@current) == 0)
+  }
+
   // A real test never becomes a practice, which wouldn't be kept.
   claim if old (@current.is_started() and @practice_leak is none) { @practice_leak is none }
 
@@ -69,7 +77,7 @@ pub fn Notebook.apply(edit self, change: Change, now: Moment) -> Bool {
     :take_back(valve) => @current.take_back(valve)
     :reopen(valve) => @current.reopen(valve, now)
     :mark_still_shut(valve) => @current.mark_still_shut(valve)
-    :finish => @current.finish(now)
+    :finish => @current.is_started() and @current.finish(now)
     :turn_page => @turn_page()
   }
 }

@@ -113,8 +113,13 @@ fn refuse(valve: Valve, reason: Str) {
   toasts.show("Valve {valve} isn't counted as shut. {reason}")
 }
 
+// The screen offered this valve, but the saved test had moved on.
+fn warn_if_uncounted(valve: Valve) {
+  if not @shut_valves.has(valve) { refuse(valve, "Another tab has changed the test.") }
+}
+
 fn shut(valve: Valve) {
-  if save(:shut(valve)) { open_keypad(@night.readings.size) }
+  if save(:shut(valve)) { open_keypad(@night.readings.size) } else { warn_if_uncounted(valve) }
 }
 
 fn reopen(valve: Valve) {
@@ -156,7 +161,7 @@ action ask_if_still_shut(valve: Valve) {
 
   detail = "It's marked as reopened. If that was a slip, it goes back in the count."
   if await ask("Is valve {valve} still shut?", detail, "Still shut", "It's open") {
-    if save(:mark_still_shut(valve)) { choose_to_reopen(true) }
+    if save(:mark_still_shut(valve)) { choose_to_reopen(true) } else { warn_if_uncounted(valve) }
   }
 }
 
