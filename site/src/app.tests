@@ -132,11 +132,14 @@ test "a saved test that can't be read doesn't pass for one with no valve shut" {
 }
 
 test "the page opens again with no signal" {
-  test_tabs.browser_only()
   tab = open_with(["4.2", "4.1"])
+  count = tab.bounding_box(css(".count strong"))
   tab.set_network(:offline)
   tab.reload()
   expect shut_count(tab) == "1"
+
+  // Its styles have come too. Measuring also moves this test to Chromium.
+  expect tab.bounding_box(css(".count strong")) == count
 }
 
 test "after a run of stray taps, the count matches the valves that show as shut" {
