@@ -98,3 +98,15 @@ test "reopening goes by the order of shutting, and not by the valves' numbers" {
   tap_valve(tab, 5)
   expect shown(tab, ".supply time") == ["3 minutes ago"]
 }
+
+test "a valve that's tapped before the start or after the finish isn't counted, and she's told" {
+  tab = test_tabs.open_tab("/")
+  tap(tab, css(".marker", text: "5"))
+  expect tab.is_visible("Valve 5 isn't counted as shut. Enter the starting flow first.")
+  tap(tab, "Start the test")
+  enter(tab, "4.2")
+  tap(tab, "Finish the test")
+  tap_valve(tab, 2)
+  expect tab.is_visible("Valve 2 isn't counted as shut. This test has finished.")
+  expect shut_count(tab) == "0"
+}
