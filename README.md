@@ -4,7 +4,7 @@ A phone page for a water technician on a night step test. It scores each stretch
 
     stet run --watch    # serves the page, and prints its address
     stet prove
-    stet test           # add --browser for the test of opening with no signal
+    stet test           # some tests need Chromium
 
 ## Using it
 
@@ -15,7 +15,7 @@ To try it at a desk, tap **Practice run**. That hides a leak on a random street,
 3. The banner says where to listen. **Ranking** shows the working, and sets the allowance. **Readings** charts the steps, and lets you correct any reading or take back the latest valve.
 4. Tap **Start reopening**, and then each valve as you open it. Finish the test, and copy its report.
 
-Everything is saved on the phone as you go. While a valve is shut, the page asks the browser to keep the screen on.
+Everything is saved on the phone as you go. If the phone can't save, a warning stays beside the count until a save works, and a reload meanwhile loses what wasn't saved. While a valve is shut, the page asks the browser to keep the screen on.
 
 ## How it scores
 
@@ -28,22 +28,49 @@ Everything is saved on the phone as you go. While a valve is shut, the page asks
 
 ## The rules that it keeps
 
-These are proved, of the rules in site/src/tally.stet, scores.stet, advice.stet and notebook.stet:
+### Proved
+
+Of readings and valves (site/src/tally.stet and scores.stet):
 
 - The drops plus the latest reading equal the starting flow.
 - A reading that's due is kept as it was given, and its step is flagged exactly when it rose.
 - Correcting a reading changes no score but the two on either side of it. Others may change places in the ranking.
+- Shutting a valve, reopening one, marking one still shut and finishing leave the scores, the readings, the allowance and the order of the steps as they were.
 - A valve is in the count from when it's marked shut until it's marked reopened or taken back, and is never in it twice. Any shut valve can be marked reopened at any time.
-- A test can finish exactly when no valve is shut. A finished test leaves every stretch with water, and a new one can't begin until this one has finished.
-- The ranking has each score that covers some pipe, in order of loss per km, and the place to listen is its first.
-- No drop is blamed on a street that was already dry, or that the valve doesn't feed. Nobody is sent to a stretch whose flow rose, or whose allowance covers its drop.
+- A test that's under way can finish exactly when no valve is shut. A finished test leaves every stretch with water.
 
-These are only tested:
+Of the ranking and the advice (scores.stet, advice.stet and words.stet):
 
-- The sums for the allowance and for loss per km, that each stretch is ranked exactly once, and that a leak on any stretch is found.
-- That the count is the largest figure and stays in sight, and that the page's own buttons are at least 56 pixels each way, at three sizes of window.
-- Which rule each tap calls, and all that's drawn: the count, the banner, the lists, the map, the chart and the report.
-- Reloading, two tabs, a full or damaged store, and opening with no signal.
+- A drop is scored to every stretch that its valve cut off, and never to one that was already dry or that the valve doesn't feed. The latest reading goes to all the rest.
+- The allowance for homes, the loss and the loss per km are the figures that "How it scores" describes.
+- Once there's a starting flow, each stretch is ranked exactly once. The ranking follows loss per km, with ties in the order that they were cut off.
+- Once a valve has its reading, the headline is "No sign of a leak" exactly when no row of the ranking has a loss. Otherwise it says to listen on the first row, unless that's several stretches that are still on supply.
+- If just one row has a loss, and a valve has cut it off, she's sent there. She's never sent to a stretch whose flow rose, or whose allowance covers its drop.
+
+Of every tap, even on a button that's added later (app.stet and notebook.stet):
+
+- A valve is taken back, or marked still shut, only after she has confirmed a question that names it. The same goes for reopening one, unless the page is at its reopening stage.
+- Nothing else takes a valve out of the count. A reading stays until it's corrected, its valve is taken back, or its finished test is put away.
+- A new test begins only once this one has finished. That keeps the finished test, unless it was a practice or shut no valve.
+- No earlier test is changed or lost, and a real test never turns into a practice.
+
+### Where the proofs stop
+
+- They take the district's table of lengths, homes and routes as given, and say nothing of a call that panics.
+- The claims on taps rely on Stet's experimental model of a page, and on two small functions in state.stet that are only tested. `save` passes a change to `Notebook.apply`, and the compiler checks that nothing else writes to the store. `is_reopening` reads the stage.
+- They don't cover what the browser keeps, or what's drawn. If two tabs save within a few milliseconds, one change may be lost.
+
+### Checked as the page runs
+
+- A saved test is checked as it's read. If it has a valve twice, has readings that don't match its valves, or finished with a valve shut, the save counts as damaged and she's told to check every valve.
+
+### Only tested
+
+- When a reading or the next valve is due, which rule each tap calls, and that a tap that can't be counted says so.
+- That the district's routes form a tree, and that a practice's leak is found on any stretch.
+- All that's drawn: the count, the banner and its warnings, the name of a row of several streets, the lists, the map, the chart and the report.
+- That the count is the largest figure and stays in sight, and that the page's own buttons are at least 56 pixels each way, at three sizes of window. Each text with a digit in it is measured by its box, since a test can't read a font's size.
+- Reloading, two tabs, a tab that's out of date, a full or damaged store and the warning of each, and opening with no signal.
 - That a glove's second bounce doesn't press whatever has just appeared. Taps are ignored for 350 ms after a valve is pressed, or the keypad or a question comes or goes.
 
 No test covers keeping the screen on, or downloading the report when the clipboard refuses it.
