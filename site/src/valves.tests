@@ -110,3 +110,15 @@ test "a valve that's tapped before the start or after the finish isn't counted, 
   expect tab.is_visible("Valve 2 isn't counted as shut. This test has finished.")
   expect shut_count(tab) == "0"
 }
+
+test "a valve that's shut before the last one has its reading holds up the finish" {
+  tab = open_with(["4.2"])
+  tap_valve(tab, 1)
+  tap(tab, "Close the keypad")
+  tap_valve(tab, 2)
+  if tab.is_visible("Have you shut valve 2?") { tap(tab, "It's shut") }
+  tap(tab, "Start reopening")
+  tap_valve(tab, 1)
+  expect shown(tab, ".count, .supply span")[..2] == ["1 valve shut", "24 homes without water"]
+  expect tab.is_disabled("Reopen 1 to finish")
+}
