@@ -38,6 +38,12 @@ pub fn Notebook.apply(edit self, change: Change, now: Moment) -> Bool {
       }
   }
 
+  // The valve is already shut when she says so, and to refuse it could leave a street dry.
+  claim if change is :shut(valve)
+      and old (@current.is_started() and @current.step_of(valve) is none) {
+    result and is_shut(@current, valve)
+  }
+
   // A blank test mustn't finish, since it could then never take its starting flow.
   claim if change == :finish {
     result
