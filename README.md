@@ -24,7 +24,8 @@ Everything is saved on the phone as you go. If the phone can't save, a warning s
 - There's no threshold for a leak. The banner names the worst stretch if it has any loss at all, and gives the amount.
 - A valve that's shut out of order is scored with everything that it cut off, as one row. One that was already dry blames no street, and the banner warns if the flow moved.
 - A rise counts as a drop below zero. If the leading stretch follows a rise, the banner warns that it may be overstated.
-- Each valve needs its reading before the next is shut. Reopening a valve ends the readings, since the meter would then show two changes at once. A tap that can't be counted says so.
+- No reading is taken while the meter would show two changes at once. So reopening a valve ends the readings, and so does shutting one before the last has its reading, until it's opened and taken back.
+- Once there's a starting flow, any valve that she has shut is counted. If she taps one out of turn, or after the finish, the page first asks whether it's shut.
 
 ## The rules that it keeps
 
@@ -36,6 +37,7 @@ Of readings and valves (site/src/tally.stet and scores.stet):
 - A reading that's due is kept as it was given, and its step is flagged exactly when it rose.
 - Correcting a reading changes no score but the two on either side of it. Others may change places in the ranking.
 - Shutting a valve, reopening one, marking one still shut and finishing leave the scores, the readings, the allowance and the order of the steps as they were.
+- Once there's a starting flow, a valve that's new to the test is never refused, and a reading is taken only when just one valve has been shut since the last.
 - A valve is in the count from when it's marked shut until it's marked reopened or taken back, and is never in it twice. Any shut valve can be marked reopened at any time.
 - A test that's under way can finish exactly when no valve is shut. A finished test leaves every stretch with water.
 

@@ -71,16 +71,21 @@ test "a stale tab can't finish a blank test, which could then never begin" {
   expect tab.is_visible("Tap the valve you've just shut")
 }
 
-test "a stale tab says that a valve isn't counted, unless the other tab has counted it" {
+test "a stale tab counts its valve once, beside the one that the other tab has counted" {
   valve = each(1, 2)
   tab = open_with(["4.2"])
   var waiting = stepped(4.20, [])
   expect waiting.shut(1, two_am())
   save_unheard(tab, waiting)
   tap_valve(tab, valve)
-  expect shut_count(tab) == "1"
-  expect tab.is_visible("Valve {valve} isn't counted as shut. Another tab has changed the test.")
-    == (valve == 2)
+  expect shut_count(tab) == "{valve}" and shown(tab, ".toast").is_empty()
+}
+
+test "a stale tab says that a valve isn't counted if its test has been put away" {
+  tab = open_with(["4.2"])
+  save_unheard(tab, Tally())
+  tap_valve(tab, 2)
+  expect tab.is_visible("Valve 2 isn't counted as shut. Another tab has changed the test.")
 }
 
 const unsaved = "This phone can't save. Write down the shut valves."

@@ -2,7 +2,14 @@
 import ./district { Valve }
 import ./tally { Tally }
 
-pub type Stage = unstarted | shutting | waiting(Valve) | reopening | finished
+pub type Stage =
+  | unstarted
+  | shutting
+  | waiting(Valve)
+  // This valve was shut before the one before it had its reading.
+  | too_soon(Valve)
+  | reopening
+  | finished
 
 pub fn stage_of(night: Tally, chose_to_reopen: Bool) -> Stage {
   // A valve is reopened with no question in this stage, so she has to have begun it herself.
@@ -15,11 +22,9 @@ pub fn stage_of(night: Tally, chose_to_reopen: Bool) -> Stage {
   if not night.is_started() { return :unstarted }
   if night.is_finished() { return :finished }
   if chose_to_reopen or not night.is_stepping() { return :reopening }
-  if night.needs_reading() and night.closures.last() is some(latest) {
-    return :waiting(latest.valve)
-  }
-
-  :shutting
+  latest = night.closures.last() else return :shutting
+  if night.closures.size > night.readings.size { return :too_soon(latest.valve) }
+  if night.needs_reading() { :waiting(latest.valve) } else { :shutting }
 }
 
 // Valves are shut from the far end, and reopened in the opposite order to how they were shut.

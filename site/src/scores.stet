@@ -223,19 +223,33 @@ pub proof fn a_drop_stays_behind_its_valve(night: Tally, step: Size, stretch: St
 // Only a reading or the allowance moves a score. Working the valves never does.
 pub proof fn working_the_valves_changes_no_score(
   night: Tally,
+  work: ValveWork,
   valve: Valve,
   now: Moment,
   step: Size,
 ) {
   require step < night.readings.size
-  claim every work: ValveWork {
-    score_at(worked(night, work, valve, now), step) == score_at(night, step)
-  }
+  claim score_at(worked(night, work, valve, now), step) == score_at(night, step)
+
+  the_same_steps_score_the_same(night, worked(night, work, valve, now), step)
 }
 
-type ValveWork = shut | reopen | mark_still_shut | finish
+proof fn the_same_steps_score_the_same(night: Tally, other: Tally, step: Size) {
+  require step < night.readings.size
+  require other.readings == night.readings and other.allowance == night.allowance
+  require every at in 0..night.readings.size - 1 {
+    other.closures[at].valve == night.closures[at].valve
+  }
 
-spec fn worked(night: Tally, work: ValveWork, valve: Valve, now: Moment) -> Tally {
+  claim score_at(other, step) == score_at(night, step)
+
+  prove other.closures[..step].map(closure => closure.valve)
+    == night.closures[..step].map(closure => closure.valve)
+}
+
+pub type ValveWork = shut | reopen | mark_still_shut | finish
+
+fn worked(night: Tally, work: ValveWork, valve: Valve, now: Moment) -> Tally {
   var changed = night
   match work {
     :shut => _ = changed.shut(valve, now)

@@ -100,9 +100,10 @@ pub fn press_valve(valve: Valve) {
     (:shut, _) => ask_if_reopened(valve)
     (:open, :shutting) => shut(valve)
     (:open, :unstarted) => refuse(valve, "Enter the starting flow first.")
-    (:open, :waiting(other)) => refuse(valve, "Enter the reading for valve {other} first.")
-    (:open, :reopening) => refuse(valve, "You're reopening now, so leave it open.")
-    (:open, :finished) => refuse(valve, "This test has finished.")
+    (:open, :waiting(other)) => ask_if_shut(valve, "Valve {other} still needs its reading.")
+    (:open, :too_soon(_)) => ask_if_shut(valve, "An earlier valve has no reading.")
+    (:open, :reopening) => ask_if_shut(valve, "You're reopening now.")
+    (:open, :finished) => ask_if_shut(valve, "This test has finished.")
   }
 }
 
@@ -119,7 +120,8 @@ fn warn_if_uncounted(valve: Valve) {
 }
 
 fn shut(valve: Valve) {
-  if save(:shut(valve)) { open_keypad(@night.readings.size) } else { warn_if_uncounted(valve) }
+  if not save(:shut(valve)) { return warn_if_uncounted(valve) }
+  if @stage is :waiting(_) { open_keypad(@night.readings.size) } else { close_keypad() }
 }
 
 fn reopen(valve: Valve) {
@@ -145,6 +147,13 @@ fn ask(question: Str, detail: Str, yes: Str, no: Str) -> Bool {
   answer = await dialog.confirm(question, detail: detail, accept: yes, decline: no)
   settle()
   answer
+}
+
+action ask_if_shut(valve: Valve, why_ask: Text) {
+  skip if running
+
+  detail = "{why_ask} If valve {valve} is shut, it joins the count."
+  if await ask("Have you shut valve {valve}?", detail, "It's shut", "It's open") { shut(valve) }
 }
 
 pub action ask_if_reopened(valve: Valve) {

@@ -24,8 +24,9 @@ pub type Tally {
   pub readonly finished_at: Moment? = none,
   pub readonly allowance: Allowance = 1.7,
 }
-  // Only the latest valve can be waiting for its reading.
-  claim @closures.size <= @readings.size <= @closures.size + 1
+  // The starting flow comes before any valve, and every other reading follows one.
+  claim @closures.size == 0 or @readings.size > 0
+  claim @readings.size <= @closures.size + 1
   // No valve is counted twice.
   // allow(slow-guard): There are only eight valves.
   claim every later in 0..@closures.size {
@@ -81,9 +82,10 @@ spec fn with_reopening(closures: [Closure], valve: Valve, reopened_at: Moment?) 
 
 // Each change below returns false, and leaves the tally alone, if it isn't allowed just now.
 
-// A valve counts as shut from the moment it's tapped, before it has a reading.
+// A valve counts as shut from the moment it's tapped, even if it can never have a reading. If the
+// test had finished, it no longer has.
 pub fn Tally.shut(edit self, valve: Valve, now: Moment) -> Bool {
-  claim result == old (@is_stepping() and not @needs_reading() and not is_shut(self, valve))
+  claim result == old (@is_started() and @step_of(valve) is none)
   claim if result {
     is_shut(self, valve) and shut_count(self) == old shut_count(self) + 1
   }
@@ -99,7 +101,8 @@ pub fn Tally.shut(edit self, valve: Valve, now: Moment) -> Bool {
 
   claim @readings == old @readings and @allowance == old @allowance
 
-  if not @is_stepping() or @needs_reading() or @step_of(valve) is not none { return false }
+  if not @is_started() or @step_of(valve) is not none { return false }
+  @finished_at = none
   @closures.push(Closure { valve, shut_at: now })
   true
 }
@@ -109,6 +112,9 @@ pub fn Tally.record(edit self, reading: Reading) -> Bool {
   claim result == old (@is_stepping() and @needs_reading())
   claim if result { @readings == old @readings + [reading] } else { identical(self, old self) }
   claim identical(self, Tally { ..old self, readings: @readings })
+
+  // No reading is taken while the meter shows the work of two valves at once.
+  claim if result { shut_count(self) == @closures.size == @readings.size - 1 }
 
   if not @is_stepping() or not @needs_reading() { return false }
   @readings.push(reading)
@@ -133,7 +139,10 @@ pub fn Tally.correct(edit self, index: Size, reading: Reading) -> Bool {
 pub fn Tally.take_back(edit self, valve: Valve) -> Bool {
   claim result == old (@is_stepping() and @closures.last()?.valve == valve)
   claim if result { @closures == old @closures[..@closures.size - 1] }
-  claim if result { @readings == old @readings[..@closures.size] }
+  claim if result {
+    @readings == old @readings[..min(@closures.size, @readings.size)]
+  }
+
   claim result or identical(self, old self)
   claim identical(self, Tally { ..old self, readings: @readings, closures: @closures })
 

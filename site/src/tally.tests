@@ -7,7 +7,9 @@ test "valves and readings take turns, beginning with the starting flow" {
   expect not night.record(5.00)
   expect night.shut(1, two_am())
   expect night.shut_valves() == [1]
-  expect not night.shut(2, two_am())
+  expect night.shut(2, two_am())
+  expect not night.record(5.00)
+  expect night.take_back(2)
   expect night.record(6.50)
   expect not night.shut(1, two_am())
   expect night.readings == [6.00, 6.50]

@@ -24,6 +24,7 @@ fn prompt(stage: Stage, has_more: Bool) -> Text {
     :shutting if has_more => "Tap the valve you've just shut"
     :shutting => "There's nothing left to cut off"
     :waiting(valve) => "Valve {valve} needs its reading"
+    :too_soon(valve) => "No reading while valve {valve} is shut"
     :reopening if has_more => "Tap each valve as you reopen it"
     :reopening => "Every valve is open again"
     :finished => "Finished, with every valve open"
@@ -59,6 +60,12 @@ view Actions() {
       <StartReopening is_next={false}/>
       <button class="big primary" on.click={state.open_keypad(state.night.readings.size)}>
         "Enter reading"
+      </button>
+    }
+    :too_soon(valve) => {
+      <StartReopening is_next={false}/>
+      <button class="big primary" on.click={state.ask_to_take_back(valve)}>
+        "Take back valve {valve}"
       </button>
     }
     :reopening => {

@@ -49,7 +49,9 @@ test "she can go back to testing until the first valve is reopened" {
   tab = open_with(["4.2", "4.1"])
   tap(tab, "Start reopening")
   tap_valve(tab, 2)
-  expect tab.is_visible("Valve 2 isn't counted as shut. You're reopening now, so leave it open.")
+  expect tab.is_visible("You're reopening now. If valve 2 is shut, it joins the count.")
+  tap(tab, "It's open")
+  expect shut_count(tab) == "1"
   tap(tab, "Keep testing")
   step(tab, 2, "3.3")
   tap(tab, "Start reopening")
@@ -62,7 +64,8 @@ test "if a reading never comes, she can't go on, but can still reopen and finish
   tap_valve(tab, 1)
   tap(tab, "Close the keypad")
   tap_valve(tab, 2)
-  expect tab.is_visible("Valve 2 isn't counted as shut. Enter the reading for valve 1 first.")
+  expect tab.is_visible("Valve 1 still needs its reading. If valve 2 is shut, it joins the count.")
+  tap(tab, "It's open")
   tap(tab, "Start reopening")
   tap_valve(tab, 1)
   tap(tab, "Finish the test")
@@ -99,7 +102,7 @@ test "reopening goes by the order of shutting, and not by the valves' numbers" {
   expect shown(tab, ".supply time") == ["3 minutes ago"]
 }
 
-test "a valve that's tapped before the start or after the finish isn't counted, and she's told" {
+test "a stray tap before the start or after the finish counts no valve, and she's told why" {
   tab = test_tabs.open_tab("/")
   tap(tab, css(".marker", text: "5"))
   expect tab.is_visible("Valve 5 isn't counted as shut. Enter the starting flow first.")
@@ -107,7 +110,8 @@ test "a valve that's tapped before the start or after the finish isn't counted, 
   enter(tab, "4.2")
   tap(tab, "Finish the test")
   tap_valve(tab, 2)
-  expect tab.is_visible("Valve 2 isn't counted as shut. This test has finished.")
+  expect tab.is_visible("This test has finished. If valve 2 is shut, it joins the count.")
+  tap(tab, "It's open")
   expect shut_count(tab) == "0"
 }
 
@@ -116,9 +120,40 @@ test "a valve that's shut before the last one has its reading holds up the finis
   tap_valve(tab, 1)
   tap(tab, "Close the keypad")
   tap_valve(tab, 2)
-  if tab.is_visible("Have you shut valve 2?") { tap(tab, "It's shut") }
+  tap(tab, "It's shut")
+  tab.reload()
   tap(tab, "Start reopening")
   tap_valve(tab, 1)
   expect shown(tab, ".count, .supply span")[..2] == ["1 valve shut", "24 homes without water"]
   expect tab.is_disabled("Reopen 1 to finish")
+}
+
+test "the readings go on once the valves that were shut too soon are taken back" {
+  tab = open_with(["4.2"])
+  tap_valve(tab, 1)
+  for valve in ["2", "5"] {
+    tap(tab, css(".marker", text: valve))
+    tap(tab, "It's shut")
+  }
+
+  for valve in [5, 2] {
+    expect tab.is_visible("No reading while valve {valve} is shut")
+    tap(tab, "Take back valve {valve}")
+    tap(tab, "It's open")
+  }
+
+  tap(tab, "Enter reading")
+  enter(tab, "1")
+  expect shut_count(tab) == "1" and tab.is_visible("Listen on Larkfield")
+}
+
+test "a valve that's shut during or after the reopening is counted, and changes no score" {
+  tab = open_with(["4.2", "1"])
+  tap(tab, "Start reopening")
+  tap_valve(tab, 1)
+  if each(false, true) { tap(tab, "Finish the test") }
+  tap_valve(tab, 7)
+  tap(tab, "It's shut")
+  expect tab.is_disabled("Reopen 1 to finish") and tab.is_visible("130 homes without water")
+  expect shown(tab, ".verdict p") == ["Losing 3,135 L/h along 420 m of main."]
 }
