@@ -64,3 +64,14 @@ test "the allowance decides what counts as a loss" {
   expect shown(tab, ".score h3, .score strong")
     == ["8 stretches not cut off", "255", "Larkfield", "167"]
 }
+
+test "a leak that stops at a valve which should have been dry isn't called no leak" {
+  tab = open_with(["4"])
+  step(tab, 3, "3.9")
+  step(tab, 1, "0.7")
+  expect shown(tab, verdict) == [
+    "A drop isn't explained",
+    "3,200 L/h stopped at valve 1. Check the readings and the valves.",
+    "The flow moved at valve 1, which should have been dry.",
+  ]
+}
