@@ -59,6 +59,12 @@ pub proof fn a_lone_leak_is_found(night: Tally, step: Size) {
   claim advise(night) == :listen(leak)
 }
 
+// Another is that she's told that there's no leak, though more went in than the homes could use.
+pub proof fn no_loss_means_the_homes_use_it_all(night: Tally) {
+  require advise(night) is :no_loss
+  claim night.readings[0].units * 10 <= scores.all_scores(night).sum(score => score.home_use())
+}
+
 // Whatever made a reading rise may have stopped by the next one, which would swell that drop.
 pub fn follows_a_rise(night: Tally, score: Score) -> Bool {
   require score.step < night.readings.size
