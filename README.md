@@ -22,7 +22,7 @@ Everything is saved on the phone as you go. If the phone can't save, a warning s
 - Readings are in m³/h, from 0 to 999.99. A stretch's loss is its drop, less 1.7 L/h for each home. You can change that allowance for one test. Stretches rank by loss per km, to the nearest litre an hour, and ties stay in the order that they were cut off. Any loss counts as at least 1 L/h per km.
 - Whatever is still on supply is ranked too, as one row, on the latest reading. While that row leads, the banner says that the worst is still ahead. It's an average, so an early "Listen on…" can be overtaken by a later step.
 - There's no threshold for a leak. The banner names the worst stretch if it has any loss at all, and gives the amount.
-- A valve that's shut out of order is scored with everything that it cut off, as one row. One that was already dry blames no street, and the banner warns if the flow moved.
+- A valve that's shut out of order is scored with everything that it cut off, as one row. One that was already dry blames no street, and the banner warns if the flow moved. If a fall there is the only loss, the banner says that a drop isn't explained.
 - A rise counts as a drop below zero. If the leading stretch follows a rise, the banner warns that it may be overstated.
 - No reading is taken while the meter would show two changes at once. So reopening a valve ends the readings, and so does shutting one before the last has its reading, until it's opened and taken back.
 - Once there's a starting flow, any valve that she has shut is counted. If she taps one out of turn, or after the finish, the page first asks whether it's shut.
@@ -46,7 +46,8 @@ Of the ranking and the advice (scores.stet, advice.stet and words.stet):
 - A drop is scored to every stretch that its valve cut off, and never to one that was already dry or that the valve doesn't feed. The latest reading goes to all the rest.
 - The allowance for homes, the loss and the loss per km are the figures that "How it scores" describes.
 - Once there's a starting flow, each stretch is ranked exactly once. The ranking follows loss per km, with ties in the order that they were cut off.
-- Once a valve has its reading, the headline is "No sign of a leak" exactly when no row of the ranking has a loss. Otherwise it says to listen on the first row, unless that's several stretches that are still on supply.
+- Once a valve has its reading, the headline is "No sign of a leak" exactly when no row of the ranking has a loss and the flow didn't fall at a dry valve. The allowances then cover the whole starting flow.
+- If a row has a loss, the headline says to listen on the first row, unless that's several stretches that are still on supply.
 - If just one row has a loss, and a valve has cut it off, she's sent there. She's never sent to a stretch whose flow rose, or whose allowance covers its drop.
 
 Of every tap, even on a button that's added later (app.stet and notebook.stet):

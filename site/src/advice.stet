@@ -9,19 +9,30 @@ pub type Advice =
   | listen(Score)
   // The mains that are still on lose more, taken together, than any that has been cut off.
   | not_cut_off(Score)
+  // No stretch shows a loss, but the flow fell at a valve that should have been dry.
+  | unexplained(Score)
 
 pub fn advise(night: Tally) -> Advice {
   claim (result is :too_early) == (night.readings.size < 2)
   claim (result is :no_loss) == (night.readings.size >= 2 and not is_losing_water(night))
   claim if result is :listen(score) { scores.ranking(night).first() == score }
 
-  // The only reason to name no street is that the worst is several which no valve has cut off.
+  // If a stretch has a loss, the only reason to name no street is that the worst is several which
+  // no valve has cut off.
   claim if result is :listen(score) { score.valve is not none or score.stretches.size == 1 }
   claim if result is :not_cut_off(score) {
     scores.ranking(night).first() == score
       and score.loss() > 0
       and score.valve is none
       and score.stretches.size > 1
+  }
+
+  claim if result is :unexplained(score) {
+    scores.all_scores(night).has(score)
+      and score.flow > 0
+      and every other in scores.all_scores(night) {
+        other.stretches.is_empty() or other.loss() <= 0
+      }
   }
 
   // She's never sent to a street whose flow rose, or whose homes explain all of its drop.
@@ -35,14 +46,16 @@ pub fn advise(night: Tally) -> Advice {
     scores.the_worst_is_ranked_first(night, score)
   }
 
-  if worst.loss() <= 0 { return :no_loss }
+  if worst.loss() <= 0 {
+    stray = scores.all_scores(night).first_where(score => score.loss() > 0) else return :no_loss
+    return :unexplained(stray)
+  }
+
   if worst.is_untested() { :not_cut_off(worst) } else { :listen(worst) }
 }
 
 pub spec fn is_losing_water(night: Tally) -> Bool {
-  any score in scores.all_scores(night) {
-    not score.stretches.is_empty() and score.litres() > score.home_use()
-  }
+  any score in scores.all_scores(night) { score.litres() > score.home_use() }
 }
 
 // The harm is that she cuts off the only leak, and isn't sent to it.
@@ -57,12 +70,31 @@ pub proof fn a_lone_leak_is_found(night: Tally, step: Size) {
   }
 
   claim advise(night) == :listen(leak)
+
+  prove scores.all_scores(night)[step] == leak
+  prove advise(night) is not :unexplained(_)
+  prove advise(night) is not :no_loss
+  prove every score in scores.all_scores(night) { score == leak or score.loss() <= 0 }
+  prove every score in scores.ranking(night) { scores.all_scores(night).has(score) }
+  prove if advise(night) is :listen(score) | :not_cut_off(score) { score == leak }
 }
 
 // Another is that she's told that there's no leak, though more went in than the homes could use.
 pub proof fn no_loss_means_the_homes_use_it_all(night: Tally) {
   require advise(night) is :no_loss
   claim night.readings[0].units * 10 <= scores.all_scores(night).sum(score => score.home_use())
+
+  the_homes_use_each_drop(night, night.readings.size)
+}
+
+proof fn the_homes_use_each_drop(night: Tally, steps: Size) {
+  require night.is_started() and steps <= night.readings.size and not is_losing_water(night)
+
+  spec left = if steps < night.readings.size { night.readings[steps].units } else { 0 }
+  claim (night.readings[0].units - left) * 10
+    <= scores.all_scores(night)[..steps].sum(score => score.home_use())
+
+  if steps > 0 { the_homes_use_each_drop(night, steps - 1) }
 }
 
 // Whatever made a reading rise may have stopped by the next one, which would swell that drop.

@@ -44,6 +44,11 @@ pub fn verdict(night: Tally) -> Verdict {
       headline: "No sign of a leak",
       detail: "The homes' allowance covers the flow.",
     }
+    :unexplained(score) => Verdict {
+      headline: "A drop isn't explained",
+      detail: "{figure(score.litres())} L/h stopped at valve {night.closures[score.step].valve}. "
+        + "Check the readings and the valves.",
+    }
     :listen(score) => Verdict {
       headline: "Listen on {place(score)}",
       detail: "Losing {figure(score.loss())} L/h along {figure(score.metres())} m of main.",
