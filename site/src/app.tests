@@ -88,6 +88,49 @@ test "a stale tab says that a valve isn't counted if its test has been put away"
   expect tab.is_visible("Valve 2 isn't counted as shut. Another tab has changed the test.")
 }
 
+const overtaken = "That wasn't saved. Another tab has changed the test."
+
+test "a stale tab's reading isn't scored to another valve, or dropped without a word" {
+  tab = open_with(["4.2"])
+  tap_valve(tab, 1)
+  var other = stepped(4.20, [])
+  expect other.shut(5, two_am())
+  if each(false, true) { expect other.record(4.10) }
+  save_unheard(tab, other)
+  enter(tab, "1")
+  expect tab.count(css(".verdict.found")) == 0
+  expect tab.is_visible(overtaken)
+}
+
+test "a stale tab's correction doesn't overwrite a reading of another test" {
+  tab = open_with(["4.2", "4.1"])
+  tap(tab, "Readings")
+  tap(tab, css("#reading-1"))
+  save_unheard(tab, stepped(9.20, [(5, 9.10)]))
+  enter(tab, "4")
+  expect shown(tab, ".reading strong") == ["9.20", "9.10"] and tab.is_visible(overtaken)
+}
+
+test "a stale tab that was reopening takes no valve out of another test's count" {
+  tab = open_with(["4.2", "4.1"])
+  tap(tab, "Start reopening")
+  save_unheard(tab, stepped(9.20, [(1, 9.10), (2, 8.00)]))
+  tap_valve(tab, 1)
+  expect shut_count(tab) == "2" and tab.is_visible(overtaken)
+
+  // The screen has caught up, so her next tap counts.
+  tap_valve(tab, 1)
+  tap(tab, "It's open")
+  expect shut_count(tab) == "1"
+}
+
+test "a stale tab's start doesn't offer to replace the starting flow of a test that's under way" {
+  tab = open_tab("/")
+  save_unheard(tab, stepped(9.20, [(5, 9.10)]))
+  tap(tab, each("Practice run", "Start the test"))
+  expect not tab.is_visible("Save reading") and tab.is_visible(overtaken)
+}
+
 const unsaved = "This phone can't save. Write down the shut valves."
 
 test "valves are still counted when the phone's storage is full, and she's warned throughout" {
