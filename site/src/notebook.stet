@@ -23,10 +23,16 @@ pub type Change =
   | finish
   | turn_page
 
-// Returns false if the change isn't allowed just now. These claims also bind any change that's
-// added later.
-pub fn Notebook.apply(edit self, change: Change, now: Moment) -> Bool {
+// Returns false if the change isn't allowed just now. `shown` is what was on her screen, which
+// another tab may have overtaken. These claims also bind any change that's added later.
+pub fn Notebook.apply(edit self, change: Change, shown: Notebook, now: Moment) -> Bool {
   claim result or identical(self, old self)
+
+  // All that she can do to a test that she hasn't seen is to add a valve to its count.
+  claim if result and shown != old self {
+    tally.shut_count(@current) == old tally.shut_count(@current) + 1
+      and @current.readings == old @current.readings
+  }
 
   // A valve joins or leaves the count only by a change that names it.
   claim every valve: Valve {

@@ -67,7 +67,8 @@ fn reset_screen() {
 // Nothing else may write to the store.
 fn save(change: Change) -> Bool {
   now = Clock.now()
-  @saved.change(it => it.apply(change, now))
+  shown = @saved.value
+  @saved.change(it => it.apply(change, shown, now))
 }
 
 pub fn start_test() {
