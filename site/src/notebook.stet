@@ -38,11 +38,13 @@ pub fn Notebook.apply(edit self, change: Change, shown: Notebook, now: Moment) -
   claim every valve: Valve {
     is_shut(@current, valve)
       == if is_shut(old @current, valve) {
-        change != :reopen(valve) and not (result and change == :take_back(valve))
+        not (result and (change == :reopen(valve) or change == :take_back(valve)))
       } else {
         result and (change == :shut(valve) or change == :mark_still_shut(valve))
       }
   }
+
+  claim if change is :reopen(valve) { result == old (shown == self and is_shut(@current, valve)) }
 
   // The valve is already shut when she says so, and to refuse it could leave a street dry.
   claim if change is :shut(valve)
@@ -53,7 +55,8 @@ pub fn Notebook.apply(edit self, change: Change, shown: Notebook, now: Moment) -
   // A blank test mustn't finish, since it could then never take its starting flow.
   claim if change == :finish {
     result
-      == old (@current.is_started()
+      == old (shown == self
+        and @current.is_started()
         and not @current.is_finished()
         and tally.shut_count(@current) == 0)
   }
@@ -74,6 +77,7 @@ pub fn Notebook.apply(edit self, change: Change, shown: Notebook, now: Moment) -
     }
   }
 
+  if shown != self and change is not :shut(_) | :mark_still_shut(_) { return false }
   match change {
     :set_practice(leak) => {
       @set_practice(leak)

@@ -64,22 +64,31 @@ fn reset_screen() {
   close_keypad()
 }
 
-// Nothing else may write to the store.
+// Nothing else may write to the store. The screen offers only changes that are allowed, so if one
+// is refused, the saved test has moved on.
 fn save(change: Change) -> Bool {
   now = Clock.now()
   shown = @saved.value
-  @saved.change(it => it.apply(change, shown, now))
+  if @saved.change(it => it.apply(change, shown, now)) { return true }
+
+  reason = "Another tab has changed the test."
+  match change {
+    :shut(valve) | :mark_still_shut(valve) => if not @shut_valves.has(valve) {
+      refuse(valve, reason)
+    }
+    else => toasts.show("That wasn't saved. {reason}")
+  }
+
+  false
 }
 
 pub fn start_test() {
-  _ = save(:set_practice(none))
-  open_keypad(0)
+  if save(:set_practice(none)) { open_keypad(0) }
 }
 
 pub fn start_practice() {
   leak = district.stretch_behind(district.valves[Random.below(district.valves.size)])
-  _ = save(:set_practice(leak))
-  open_keypad(0)
+  if save(:set_practice(leak)) { open_keypad(0) }
 }
 
 pub fn save_reading(index: Size, reading: Reading) {
@@ -115,13 +124,8 @@ fn refuse(valve: Valve, reason: Str) {
   toasts.show("Valve {valve} isn't counted as shut. {reason}")
 }
 
-// The screen offered this valve, but the saved test had moved on.
-fn warn_if_uncounted(valve: Valve) {
-  if not @shut_valves.has(valve) { refuse(valve, "Another tab has changed the test.") }
-}
-
 fn shut(valve: Valve) {
-  if not save(:shut(valve)) { return warn_if_uncounted(valve) }
+  if not save(:shut(valve)) { return }
   if @stage is :waiting(_) { open_keypad(@night.readings.size) } else { close_keypad() }
 }
 
@@ -171,7 +175,7 @@ action ask_if_still_shut(valve: Valve) {
 
   detail = "It's marked as reopened. If that was a slip, it goes back in the count."
   if await ask("Is valve {valve} still shut?", detail, "Still shut", "It's open") {
-    if save(:mark_still_shut(valve)) { choose_to_reopen(true) } else { warn_if_uncounted(valve) }
+    if save(:mark_still_shut(valve)) { choose_to_reopen(true) }
   }
 }
 
