@@ -179,6 +179,24 @@ test "a saved test that can't be read doesn't pass for one with no valve shut" {
   expect tab.has_text(css(".welcome [role=alert]"), "Check every valve by hand.")
 }
 
+const unknown_count: List<Text> = ["? valves shut", "Check every valve by hand."]
+
+test "the count is unknown after a damaged save, until she says that every valve is open" {
+  start = each("Practice run", "Start the test")
+  tab = open_with(["4.2", "4.1"])
+  tab.store(:unsent, "step-test", "damaged")
+  tab.reload()
+  expect shown(tab, ".count, .supply span") == unknown_count
+  tap(tab, start)
+  tap(tab, "Not checked")
+  tab.reload()
+  expect shown(tab, ".count, .supply span") == unknown_count
+  tap(tab, start)
+  tap(tab, "All open")
+  enter(tab, "4")
+  expect shown(tab, ".count, .supply span") == ["0 valves shut", "Every home has water"]
+}
+
 test "the page opens again with no signal" {
   tab = open_with(["4.2", "4.1"])
   count = tab.bounding_box(css(".count strong"))
