@@ -197,6 +197,28 @@ test "the count is unknown after a damaged save, until she says that every valve
   expect shown(tab, ".count, .supply span") == ["0 valves shut", "Every home has water"]
 }
 
+type StrayTap = Int where 0 <= it <= 3
+type StrayTaps = List<StrayTap> where it.size <= 4
+
+test "wherever a save with a shut valve is cut short, stray taps never get her an all-clear" (
+  cut: Size,
+  strays: StrayTaps,
+) {
+  whole = json.encode(Notebook { current: stepped(4.20, [(1, 4.10)]) })
+  tab = open_tab("/")
+  tab.store(:unsent, "step-test", whole.first_bytes(cut % whole.size))
+  tab.reload()
+
+  targets: List<Text> = ["Practice run", "Start the test", css(".marker", text: "1"), css("h1")]
+  for stray in strays {
+    tap(tab, targets[stray])
+    tab.press("escape")
+    wait(1s)
+  }
+
+  expect shown(tab, ".count, .supply span") == unknown_count
+}
+
 test "the page opens again with no signal" {
   tab = open_with(["4.2", "4.1"])
   count = tab.bounding_box(css(".count strong"))
