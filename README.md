@@ -66,7 +66,7 @@ Of every tap, even on a button that's added later (app.stet and notebook.stet):
 
 ### Checked as the page runs
 
-- A saved test is checked as it's read. If it has a valve twice, has readings that don't match its valves, or finished with a valve shut, the save counts as damaged and she's told to check every valve.
+- A saved test is checked as it's read. If it has a valve twice, has readings that don't match its valves, or finished with a valve shut, the save counts as damaged. The count then shows as "?" until she says that every valve is open.
 
 ### Only tested
 

@@ -184,7 +184,7 @@ const unknown_count: List<Text> = ["? valves shut", "Check every valve by hand."
 test "the count is unknown after a damaged save, until she says that every valve is open" {
   start = each("Practice run", "Start the test")
   tab = open_with(["4.2", "4.1"])
-  tab.store(:unsent, "step-test", "damaged")
+  tab.store(:unsent, "step-test", each("damaged", ""))
   tab.reload()
   expect shown(tab, ".count, .supply span") == unknown_count
   tap(tab, start)

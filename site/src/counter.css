@@ -28,5 +28,5 @@ h1 {
 
 .supply { grid-area: supply; color: var(--quiet); font-size: 0.9375rem; line-height: 1.25; }
 .supply span { display: block; }
-.unsaved { color: var(--shut); font-weight: 700; }
+.caution { color: var(--shut); font-weight: 700; }
 mark { padding: 0.0625rem 0.375rem; border-radius: 0.25rem; background: var(--water); color: var(--night); }

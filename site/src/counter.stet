@@ -6,9 +6,11 @@ import ./state
 pub view Counter() {
   live count = state.shut_valves.size
 
-  <header class.any-shut={@count > 0}>
+  <header class.any-shut={@count > 0 or state.is_count_lost}>
     <p class="count" role="status">
-      <strong>"{@count}"</strong>
+      <strong>
+        if state.is_count_lost { "?" } else { "{@count}" }
+      </strong>
       <span>
         if @count == 1 { " valve shut" } else { " valves shut" }
       </span>
@@ -21,8 +23,10 @@ pub view Counter() {
       }
     </h1>
     <p class="supply">
-      if state.is_unsaved {
-        <span class="unsaved" role="alert">
+      if state.is_count_lost {
+        <span class="caution">"Check every valve by hand."</span>
+      } else if state.is_unsaved {
+        <span class="caution" role="alert">
           "This phone can't save. Write down the shut valves."
         </span>
       } else if state.night.closures.first_where(closure => closure.is_shut()) is some(oldest) {

@@ -2,7 +2,7 @@
 import storage
 import widgets/dialog
 import widgets/toasts
-import ./district { Valve }
+import ./district { Stretch, Valve }
 import ./notebook { Change, Notebook }
 import ./progress { next_valve, stage_of, position_of }
 import ./tally { Allowance, Reading, Tally }
@@ -20,7 +20,7 @@ live saved = storage.slot(
 pub live night = @saved.value.current
 pub live earlier = @saved.value.earlier
 pub live practice_leak = @saved.value.practice_leak
-pub live is_unreadable = @saved.is_unreadable
+pub live is_count_lost = @saved.is_unreadable and not @night.is_started()
 pub live is_unsaved = @saved.has_failed
 pub live shut_valves = @night.shut_valves()
 pub live stage = stage_of(@night, @chose_to_reopen)
@@ -82,12 +82,20 @@ fn save(change: Change) -> Bool {
   false
 }
 
-pub fn start_test() {
-  if save(:set_practice(none)) { open_keypad(0) }
-}
+pub fn start_test() { start(none) }
 
 pub fn start_practice() {
-  leak = district.stretch_behind(district.valves[Random.below(district.valves.size)])
+  start(district.stretch_behind(district.valves[Random.below(district.valves.size)]))
+}
+
+action start(leak: Stretch?) {
+  skip if running
+
+  if @is_count_lost {
+    detail = "The damaged test may have left some shut. Starting replaces it, and counts from 0."
+    if not await ask("Is every valve open?", detail, "All open", "Not checked") { return }
+  }
+
   if save(:set_practice(leak)) { open_keypad(0) }
 }
 

@@ -4,9 +4,9 @@ import ./words
 
 pub view Welcome() {
   <section class="screen welcome">
-    if state.is_unreadable {
+    if state.is_count_lost {
       <p class="alert warning" role="alert">
-        "The saved test can't be read, so the count may be wrong. Check every valve by hand."
+        "The saved test can't be read, so the count is lost. Check every valve by hand."
       </p>
     }
     <h2>"Find the street that's leaking"</h2>
