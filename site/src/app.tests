@@ -161,6 +161,17 @@ test "a reload loses only what she was warned of" {
   expect shown(tab, ".valve.shut strong") == ["1"]
 }
 
+test "the browser asks before a reload, exactly while there's something unsaved" {
+  has_room_again = each(false, true)
+  tab = open_with(["4.2"])
+  tab.set_storage_full(true)
+  tap_valve(tab, 1)
+  tab.set_storage_full(not has_room_again)
+  enter(tab, "4.1")
+  tab.reload()
+  expect tab.browser_messages().has("Leave site?") != has_room_again
+}
+
 test "once there's room, the next change saves all that was missed, and the warning goes" {
   tab = open_with(["4.2", "4.1"])
   tab.set_storage_full(true)
