@@ -15,7 +15,7 @@ To try it at a desk, tap **Practice run**. That hides a leak on a random street,
 3. The banner says where to listen. **Ranking** shows the working, and sets the allowance. **Readings** charts the steps, and lets you correct any reading or take back the latest valve.
 4. Tap **Start reopening**, and then each valve as you open it. Finish the test, and copy its report.
 
-Everything is saved on the phone as you go. If the phone can't save, a warning stays beside the count until a save works, and a reload meanwhile loses what wasn't saved. While a valve is shut, the page asks the browser to keep the screen on.
+Everything is saved on the phone as you go. If the phone can't save, a warning stays beside the count until a save works, and the browser asks before a reload, which would lose what wasn't saved. While a valve is shut, the page asks the browser to keep the screen on.
 
 ## How it scores
 

@@ -1,3 +1,4 @@
+import router
 import site
 import widgets/dialog
 import widgets/tabs
@@ -58,6 +59,12 @@ task show_each_screen_from_its_top {
   restart on @screen, state.keypad
 
   Window.scroll_to("top")
+}
+
+task ask_before_losing_the_count {
+  run while state.is_unsaved
+
+  await router.ask_before_leaving("This phone hasn't saved the test. Leave anyway?")
 }
 
 view Page() {
