@@ -71,6 +71,18 @@ test "a stale tab can't finish a blank test, which could then never begin" {
   expect tab.is_visible("Tap the valve you've just shut")
 }
 
+test "a phone on which an earlier build finished a blank test can begin another" {
+  var blank = Tally()
+  expect blank.finish(two_am())
+  tab = open_tab("/")
+  save_unheard(tab, blank)
+  tab.reload()
+  tap(tab, "New test")
+  tap(tab, "Start the test")
+  enter(tab, "4")
+  expect tab.is_visible("Tap the valve you've just shut")
+}
+
 test "a stale tab counts its valve once, beside the one that the other tab has counted" {
   valve = each(1, 2)
   tab = open_with(["4.2"])
