@@ -19,6 +19,9 @@ pub fn stage_of(night: Tally, chose_to_reopen: Bool) -> Stage {
 
   claim if result == :finished { tally.shut_count(night) == 0 }
 
+  // Whatever was saved, she's asked for a reading only if the test will take it.
+  claim if result is :unstarted | :waiting(_) { night.is_stepping() and night.needs_reading() }
+
   if not night.is_started() { return :unstarted }
   if night.is_finished() { return :finished }
   if chose_to_reopen or not night.is_stepping() { return :reopening }
