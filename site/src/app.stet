@@ -70,12 +70,12 @@ task ask_before_losing_the_count {
 view Page() {
   <div id="top" class="app dark" class.settling={state.settle.running}>
     <Counter/>
-    <main class.with-map={@has_room_for_map} class.under-way={state.night.is_started()}>
+    <main class.with-map={@has_room_for_map} class.under-way={state.stage != :unstarted}>
       <div class="map-frame"><DistrictMap night={state.night} on.press={press_on_map(value)}/></div>
       <div class="screen work" tabindex="-1">
         if state.keypad is some(index) {
           <Keypad key={index} index={index}/>
-        } else if state.night.is_started() {
+        } else if state.stage != :unstarted {
           <Screens/>
         } else {
           <Welcome/>

@@ -22,8 +22,8 @@ pub fn stage_of(night: Tally, chose_to_reopen: Bool) -> Stage {
   // Whatever was saved, she's asked for a reading only if the test will take it.
   claim if result is :unstarted | :waiting(_) { night.is_stepping() and night.needs_reading() }
 
-  if not night.is_started() { return :unstarted }
   if night.is_finished() { return :finished }
+  if not night.is_started() { return :unstarted }
   if chose_to_reopen or not night.is_stepping() { return :reopening }
   latest = night.closures.last() else return :shutting
   if night.closures.size > night.readings.size { return :too_soon(latest.valve) }
