@@ -1,6 +1,6 @@
 import json
 import test_tabs { BrowserTab, css, open_tab, wait }
-import ./driving { enter, open_with, reopen_and_finish, shown, step, tap }
+import ./driving { enter, open_with, reopen_and_finish, shown, step, tap, tap_valve }
 import ./examples { stepped, two_am }
 import ./notebook { Notebook }
 
@@ -72,4 +72,14 @@ test "a test that shut no valve has an empty report, and isn't kept" {
   tap(tab, "Close")
   tap(tab, "New test")
   expect tab.is_visible("Start the test") and shown(tab, ".earlier").is_empty()
+}
+
+test "a test that's only finished at the next shift keeps the date of its own night" {
+  tab = open_with(["2", "1"])
+  tap(tab, "Start reopening")
+  tap_valve(tab, 1)
+  wait(168h)
+  tap(tab, "Finish the test")
+  tap(tab, "See the report")
+  expect shown(tab, ".report .quiet") == ["Heron Reach, Mar 1, 2027, 9:00 AM"]
 }
