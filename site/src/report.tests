@@ -83,3 +83,21 @@ test "a test that's only finished at the next shift keeps the date of its own ni
   tap(tab, "See the report")
   expect shown(tab, ".report .quiet") == ["Heron Reach, Mar 1, 2027, 9:00 AM"]
 }
+
+test "however late the last taps come, every date that's shown is that of the readings" (
+  hours_to_reopen: u16,
+  hours_to_finish: u16,
+) {
+  var night = stepped(2.00, [(1, 1.00)])
+  reopened_at = two_am() + 1h * hours_to_reopen
+  expect night.reopen(1, reopened_at)
+  expect night.finish(reopened_at + 1h * hours_to_finish)
+
+  tab = open_tab("/")
+  tab.store(:unsent, "step-test", json.encode(Notebook { earlier: [night] }))
+  wait(1s)
+  tap(tab, css(".earlier"))
+  tap(tab, "Copy as text")
+  dated = shown(tab, ".earlier small, .report .quiet") + [tab.copied() else ""]
+  expect dated.map(text => text.contains("Jan 8, 2027")) == [true, true, true]
+}
