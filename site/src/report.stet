@@ -14,7 +14,7 @@ data Line { valve: Text, shut: Text, reopened: Text, flow: Text }
 pub Line is fields.Fields
 
 pub view Report(night: Tally, is_practice: Bool, on.close) {
-  live title = "{district.name}, {finish_time(night)}"
+  live title = "{district.name}, {date_of(night)}"
     + if is_practice { " (only a practice)" } else { "" }
   live columns = [
     ("valve", "Valve"), ("shut", "Shut"), ("reopened", "Reopened"), ("flow", "m³/h"),
@@ -48,7 +48,9 @@ action copy_report(text: Text) {
   }
 }
 
-pub fn finish_time(night: Tally) -> Text {
+// A test goes by when its first valve was shut, since she may not tap "Finish" until days later.
+pub fn date_of(night: Tally) -> Text {
+  if night.closures.first() is some(first) { return locale.date_time(first.shut_at) }
   locale.date_time(night.finished_at else return "unfinished")
 }
 

@@ -33,7 +33,7 @@ test "the report can be copied as a message" {
   tab = open_report()
   tap(tab, "Copy as text")
   expect tab.copied()?.replace("\u{202f}", " ") == """
-    Step test of Heron Reach, Jan 8, 2027, 2:45 AM
+    Step test of Heron Reach, Jan 8, 2027, 2:00 AM
     Listen on Quarry Close. Losing 759 L/h along 180 m of main. The starting flow was 2.00 m³/h. Each home was allowed 1.7 L/h.
 
     Loss in L/h per km

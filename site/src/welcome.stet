@@ -27,7 +27,7 @@ view EarlierTests() {
   for at, night in state.earlier.reversed() key at {
     <button class="big earlier" on.click={state.show_report(night)}>
       <span>{words.verdict(night).headline}</span>
-      <small>{report.finish_time(night)}</small>
+      <small>{report.date_of(night)}</small>
     </button>
   }
 }
