@@ -44,3 +44,10 @@ test "a wrong valve leaves the count only once she says that it's open" {
   tap(tab, "It's open")
   expect shut_count(tab) == "1"
 }
+
+test "resetting the browser's zoom doesn't multiply the reading by ten" {
+  tab = open_with(["4.2"])
+  tap_valve(tab, 1)
+  for key in ["4", "ctrl+0"] { tab.press(key) }
+  expect shown(tab, ".meter output") == ["4"]
+}
