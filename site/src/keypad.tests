@@ -51,3 +51,15 @@ test "resetting the browser's zoom doesn't multiply the reading by ten" {
   for key in ["4", "ctrl+0"] { tab.press(key) }
   expect shown(tab, ".meter output") == ["4"]
 }
+
+test "every key types itself, unless it's part of a shortcut" {
+  tab = open_with(["4.2"])
+  tap_valve(tab, 1)
+  tab.press("4")
+  for key in keys {
+    for held in ["ctrl", "alt", "meta"] { tab.press("{held}+{key}") }
+    tab.press(key)
+    expect shown(tab, ".meter output") == ["4{key}"]
+    tab.press("backspace")
+  }
+}
