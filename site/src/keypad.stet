@@ -16,6 +16,7 @@ pub view Keypad(index: Size) {
   fn save() { state.save_reading(index, @reading else return) }
 
   fn press_key(event: KeyEvent) {
+    if event.ctrl or event.alt or event.meta { return }
     match event.key {
       "Backspace" => @typed = typing.without_last_key(@typed)
       "Escape" => state.close_keypad()
