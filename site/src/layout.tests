@@ -141,3 +141,9 @@ test "a glove that bounces presses once" {
   bounce_on(tab, css("#valve-1"))
   expect shut_count(tab) == "0" and tab.count(css("dialog")) == 0
 }
+
+test "a glove that bounces on a valve that's refused gets one notice" {
+  tab = open_tab("/")
+  bounce_on(tab, css(".marker", text: "8"))
+  expect tab.count(css(".toast")) == 1
+}
