@@ -41,7 +41,9 @@ test "at any stage, taps are ignored for a moment after a valve is pressed" {
   tap(tab, "Start the test")
   enter(tab, "4.2")
 
-  targets: List<Text> = [css("#valve-1"), "Start reopening", css("#valve-1"), "Finish the test"]
+  targets: List<Text> = [
+    css("#valve-1"), "Close the keypad", "Start reopening", css("#valve-1"), "Finish the test",
+  ]
   for target in targets {
     tap(tab, target)
     expect_presses_to_settle(tab)

@@ -130,6 +130,7 @@ fn is_reopening() -> Bool { @stage == :reopening }
 
 fn refuse(valve: Valve, reason: Str) {
   toasts.show("Valve {valve} isn't counted as shut. {reason}")
+  settle()
 }
 
 fn shut(valve: Valve) {
