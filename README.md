@@ -54,6 +54,7 @@ Of every tap, even on a button that's added later (app.stet and notebook.stet):
 
 - A valve is taken back, or marked still shut, only after she has confirmed a question that names it. The same goes for reopening one, unless the page is at its reopening stage.
 - Nothing else takes a valve out of the count. A reading stays until it's corrected, its valve is taken back, or its finished test is put away.
+- On a screen that's up to date, a reading that's due, a correction and an allowance are kept as she gave them. Nothing else changes a test's allowance.
 - If another tab has overtaken her screen, a tap can add a valve to the count, and is otherwise refused.
 - A new test begins only once this one has finished. That keeps the finished test, unless it was a practice or shut no valve.
 - No earlier test is changed or lost, and a real test never turns into a practice.

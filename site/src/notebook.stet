@@ -67,6 +67,33 @@ pub fn Notebook.apply(edit self, change: Change, shown: Notebook, now: Moment) -
   // No earlier test is ever changed or lost.
   claim every at, kept in old @earlier { @earlier.get(at) == kept }
 
+  // A test is put away only by turning the page, which keeps it if it was real and shut a valve.
+  claim if old @current.is_started() and not @current.is_started() { change == :turn_page }
+  claim if change == :turn_page { result == old (shown == self and @current.is_finished()) }
+
+  claim if result
+      and change == :turn_page
+      and old (@practice_leak is none and @current.closures.size > 0) {
+    @earlier == old @earlier + [old @current]
+  }
+
+  // What she enters is kept as she gave it, and nothing else changes the allowance.
+  claim if shown == old self {
+    match change {
+      :record(index, reading) => if old (@current.is_stepping()
+          and index == @current.readings.size == @current.closures.size) {
+        @current.readings == old @current.readings + [reading]
+      }
+      :correct(index, reading) => if index < old @current.readings.size {
+        @current.readings.get(index) == reading
+      }
+      :set_allowance(allowance) => @current.allowance == allowance
+      else => true
+    }
+  }
+
+  claim @current.allowance == old @current.allowance or change is :set_allowance(_) | :turn_page
+
   // A reading stays until she corrects it, takes back its valve or puts the finished test away.
   claim every index, reading in old @current.readings {
     @current.readings.get(index) == reading or match change {
