@@ -71,7 +71,6 @@ pub proof fn a_lone_leak_is_found(night: Tally, step: Size) {
 
   claim advise(night) == :listen(leak)
 
-  prove scores.all_scores(night)[step] == leak
   prove advise(night) is not :unexplained(_)
   prove advise(night) is not :no_loss
   prove every score in scores.all_scores(night) { score == leak or score.loss() <= 0 }
