@@ -6,6 +6,16 @@ A phone page for a water technician on a night step test. It scores each stretch
     stet prove
     stet test           # some tests need Chromium
 
+## Questions for the owner
+
+The spec doesn't settle these. The first three could send her to the wrong street or leave a street dry, so they need an answer before the page is used in earnest.
+
+1. **Should "Listen on…" wait for the rest of the district?** With 2.69 at the start and 2.45 after valve 1, it names Larkfield for 175 L/h, while 1,495 L/h is lost in mains that haven't been tested. The banner could warn of that, or name no street yet.
+2. **How small a loss is a leak?** Today 1 L/h is, though the meter reads in tens. A threshold would spare her a wasted walk, and could hide a small leak.
+3. **Should a valve count when no test has begun?** Today she gets a notice that it isn't counted. To count it, the page would keep shut valves apart from any test.
+4. **Should a bounce on a digit be ignored?** Today it types 44 for 4, which she can see and delete. Ignoring it would also swallow a quick 44 that she meant.
+5. **Will the phone be held sideways?** The count stays in sight, but she has to scroll between the keys, what she has typed and **Save reading**. That would need a layout of its own.
+
 ## Using it
 
 To try it at a desk, tap **Practice run**. That hides a leak on a random street, and a pretend colleague calls out the readings.
@@ -13,7 +23,7 @@ To try it at a desk, tap **Practice run**. That hides a leak on a random street,
 1. Tap **Start the test**, and enter the inlet flow with every valve open.
 2. Shut a valve, tap it, and enter the new flow. The next one in from the far end has a ring round it.
 3. The banner says where to listen. **Ranking** shows the working, and sets the allowance. **Readings** charts the steps, and lets you correct any reading or take back the latest valve.
-4. Tap **Start reopening**, and then each valve as you open it. Finish the test, and copy its report.
+4. Tap **Start reopening**, and then each valve as you open it. Finish the test, and copy its report, which is dated by its first valve.
 
 Everything is saved on the phone as you go. If the phone can't save, a warning stays beside the count until a save works, and the browser asks before a reload, which would lose what wasn't saved. While a valve is shut, the page asks the browser to keep the screen on.
 
@@ -47,7 +57,7 @@ Of the ranking and the advice (scores.stet, advice.stet and words.stet):
 - The allowance for homes, the loss and the loss per km are the figures that "How it scores" describes.
 - Once there's a starting flow, each stretch is ranked exactly once. The ranking follows loss per km, with ties in the order that they were cut off.
 - Once a valve has its reading, the headline is "No sign of a leak" exactly when no row of the ranking has a loss and the flow didn't fall at a dry valve. The allowances then cover the whole starting flow.
-- If a row has a loss, the headline says to listen on the first row, unless that's several stretches that are still on supply.
+- Once a valve has its reading and a row has a loss, the headline says to listen on the first row, unless that's several stretches that are still on supply.
 - If just one row has a loss, and a valve has cut it off, she's sent there. She's never sent to a stretch whose flow rose, or whose allowance covers its drop.
 
 Of every tap, even on a button that's added later (app.stet and notebook.stet):
@@ -62,16 +72,17 @@ Of every tap, even on a button that's added later (app.stet and notebook.stet):
 ### Where the proofs stop
 
 - They take the district's table of lengths, homes and routes as given, and say nothing of a call that panics.
-- The claims on taps rely on Stet's experimental model of a page, and on two small functions in state.stet that are only tested. `save` passes a change to `Notebook.apply`, and the compiler checks that nothing else writes to the store. `is_reopening` reads the stage.
-- They don't cover what the browser keeps, or what's drawn. If two tabs save within a few milliseconds, one change may be lost.
+- The claims on taps rely on Stet's experimental model of a page, and on two small functions in state.stet that are only tested. `save` passes a change, and what her screen showed, to `Notebook.apply`, and the compiler checks that nothing else writes to the store. `is_reopening` reads the stage.
+- They know only the valves that she has tapped. The claims on taps don't cover the times in the valve log.
+- They don't cover what the browser keeps, or what's drawn. If two tabs save within a few milliseconds, one change may be lost. A tab that couldn't save keeps its own count, and its warning, once another tab has saved. If the browser's data is cleared, the count is 0 with no warning.
 
 ### Checked as the page runs
 
-- A saved test is checked as it's read. If it has a valve twice, has readings that don't match its valves, or finished with a valve shut, the save counts as damaged. The count then shows as "?" until she says that every valve is open.
+- A saved test is checked as it's read. If it has a valve twice, has readings that don't match its valves, or finished with a valve shut, the save counts as damaged. The count then shows as "?" until she says that every valve is open. The earlier tests are in the same save, so they go from the page too.
 
 ### Only tested
 
-- When a reading or the next valve is due, which rule each tap calls, and that a tap that can't be counted says so.
+- When a reading or the next valve is due, which change each button asks for, the questions before a valve out of turn and after a damaged save, and that a tap that's refused says so.
 - That the district's routes form a tree, and that a practice's leak is found on any stretch.
 - All that's drawn: the count, the banner and its warnings, the name of a row of several streets, the lists, the map, the chart and the report.
 - That the count is the largest figure and stays in sight, and that the page's own buttons are at least 56 pixels each way, at three sizes of window. Each text with a digit in it is measured by its box, since a test can't read a font's size.
