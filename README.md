@@ -6,16 +6,6 @@ A phone page for a water technician on a night step test. It scores each stretch
     stet prove
     stet test           # some tests need Chromium
 
-## Questions for the owner
-
-The spec doesn't settle these. The first three could send her to the wrong street or leave a street dry, so they need an answer before the page is used in earnest.
-
-1. **Should "Listen on…" wait for the rest of the district?** With 2.69 at the start and 2.45 after valve 1, it names Larkfield for 175 L/h, while 1,495 L/h is lost in mains that haven't been tested. The banner could warn of that, or name no street yet.
-2. **How small a loss is a leak?** Today 1 L/h is, though the meter reads in tens. A threshold would spare her a wasted walk, and could hide a small leak.
-3. **Should a valve count when no test has begun?** Today she gets a notice that it isn't counted. To count it, the page would keep shut valves apart from any test.
-4. **Should a bounce on a digit be ignored?** Today it types 44 for 4, which she can see and delete. Ignoring it would also swallow a quick 44 that she meant.
-5. **Will the phone be held sideways?** The count stays in sight, but she has to scroll between the keys, what she has typed and **Save reading**. That would need a layout of its own.
-
 ## Using it
 
 To try it at a desk, tap **Practice run**. That hides a leak on a random street, and a pretend colleague calls out the readings.
@@ -30,12 +20,34 @@ Everything is saved on the phone as you go. If the phone can't save, a warning s
 ## How it scores
 
 - Readings are in m³/h, from 0 to 999.99. A stretch's loss is its drop, less 1.7 L/h for each home. You can change that allowance for one test. Stretches rank by loss per km, to the nearest litre an hour, and ties stay in the order that they were cut off. Any loss counts as at least 1 L/h per km.
-- Whatever is still on supply is ranked too, as one row, on the latest reading. While that row leads, the banner says that the worst is still ahead. It's an average, so an early "Listen on…" can be overtaken by a later step.
-- There's no threshold for a leak. The banner names the worst stretch if it has any loss at all, and gives the amount.
-- A valve that's shut out of order is scored with everything that it cut off, as one row. One that was already dry blames no street, and the banner warns if the flow moved. If a fall there is the only loss, the banner says that a drop isn't explained.
-- A rise counts as a drop below zero. If the leading stretch follows a rise, the banner warns that it may be overstated.
+- Whatever is still on supply is ranked too, as one row, on the latest reading.
+- A valve that's shut out of order is scored with everything that it cut off, as one row. One that was already dry blames no street and has no row, and the banner warns if the flow moved.
+- A rise counts as a drop below zero. If the headline is about a row that follows a rise, the banner warns that it may be overstated.
 - No reading is taken while the meter would show two changes at once. So reopening a valve ends the readings, and so does shutting one before the last has its reading, until it's opened and taken back.
 - Once there's a starting flow, any valve that she has shut is counted. If she taps one out of turn, or after the finish, the page first asks whether it's shut.
+- Before there's a starting flow, no valve is counted. If she taps one, a notice tells her to open it again, and stays until she dismisses it.
+
+## What the banner says
+
+The least loss that's worth a walk is 100 L/h, so a leak under 100 L/h shows only in the ranking.
+
+*The rest* is the row of several stretches that are still on supply. *The street* is the highest other row of the ranking that loses at least 100 L/h. Either may be missing. Once a valve has its reading, the banner gives the first of these that applies:
+
+1. **A drop isn't explained**, if the largest fall at a dry valve is at least 100 L/h, and is more than each row's loss. It names that valve, or on a tie the one that was shut first.
+2. **The worst is still ahead**, if the rest loses at least 100 L/h, and there's no street, or the rest ranks above it, or the rest loses more L/h than it. Any street is named after "So far". Once the readings have ended, the headline is **The worst wasn't reached**.
+3. **Listen on** the street, if there is one.
+4. **No clear leak**, if any row has a loss or the flow fell at a dry valve.
+5. **No sign of a leak**.
+
+The map and the chart mark a street only while she's told to listen on it. The report and the list of earlier tests follow the same rule, whenever the test was saved. The report also gives each row of the ranking, with its loss in L/h and per km.
+
+## Limits
+
+- The phone is held upright. There's no sideways layout.
+- A digit that's tapped twice types twice, even if it was a glove's bounce.
+- If two tabs save within a few milliseconds, one change may be lost. A tab that couldn't save keeps its own count, and its warning, once another tab has saved.
+- If the browser's data is cleared, the count is 0 with no warning.
+- A damaged save takes the earlier tests off the page too, since they're in the same save.
 
 ## The rules that it keeps
 
@@ -74,11 +86,11 @@ Of every tap, even on a button that's added later (app.stet and notebook.stet):
 - They take the district's table of lengths, homes and routes as given, and say nothing of a call that panics.
 - The claims on taps rely on Stet's experimental model of a page, and on two small functions in state.stet that are only tested. `save` passes a change, and what her screen showed, to `Notebook.apply`, and the compiler checks that nothing else writes to the store. `is_reopening` reads the stage.
 - They know only the valves that she has tapped. The claims on taps don't cover the times in the valve log.
-- They don't cover what the browser keeps, or what's drawn. If two tabs save within a few milliseconds, one change may be lost. A tab that couldn't save keeps its own count, and its warning, once another tab has saved. If the browser's data is cleared, the count is 0 with no warning.
+- They don't cover what the browser keeps, or what's drawn.
 
 ### Checked as the page runs
 
-- A saved test is checked as it's read. If it has a valve twice, has readings that don't match its valves, or finished with a valve shut, the save counts as damaged. The count then shows as "?" until she says that every valve is open. The earlier tests are in the same save, so they go from the page too.
+- A saved test is checked as it's read. If it has a valve twice, has readings that don't match its valves, or finished with a valve shut, the save counts as damaged. The count then shows as "?" until she says that every valve is open.
 
 ### Only tested
 
