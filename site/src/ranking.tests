@@ -75,3 +75,16 @@ test "a leak that stops at a valve which should have been dry isn't called no le
     "The flow moved at valve 1, which should have been dry.",
   ]
 }
+
+test "a large fall at a dry valve comes before a street that loses less" {
+  (after_5, after_3, fall) = each(("4.9", "4.7", "4,000"), ("4.7", "4.5", "3,800"))
+  tab = open_with(["5"])
+  step(tab, 5, after_5)
+  step(tab, 3, after_3)
+  step(tab, 1, "0.7")
+  expect shown(tab, verdict) == [
+    "A drop isn't explained",
+    "{fall} L/h stopped at valve 1. Check the readings and the valves.",
+    "The flow moved at valve 1, which should have been dry.",
+  ]
+}
