@@ -78,6 +78,18 @@ pub proof fn a_lone_leak_is_found(night: Tally, step: Size) {
   prove if advise(night) is :listen(score) | :not_cut_off(score) { score == leak }
 }
 
+// Another is that she acts on the ranking, though it has missed more water than any row loses.
+pub proof fn a_large_stray_fall_comes_first(night: Tally, step: Size) {
+  require step + 1 < night.readings.size
+
+  spec fall = scores.score_at(night, step)
+
+  require fall.stretches.is_empty() and fall.litres() >= 100
+  require every row in scores.ranking(night) { row.loss() < fall.litres() }
+
+  claim advise(night) is :unexplained(named) and named.litres() >= fall.litres()
+}
+
 // Another is that she's told that there's no leak, though more went in than the homes could use.
 pub proof fn no_loss_means_the_homes_use_it_all(night: Tally) {
   require advise(night) is :no_loss
