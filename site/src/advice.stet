@@ -3,13 +3,16 @@ import ./district { Valve }
 import ./scores { Score }
 import ./tally { Tally }
 
+// The least loss that's worth a walk, in litres an hour.
+pub const least_loss = 100
+
 pub type Advice =
   | too_early
   | no_loss
   | listen(Score)
   // The mains that are still on lose more, taken together, than any that has been cut off.
   | not_cut_off(Score)
-  // No stretch shows a loss, but the flow fell at a valve that should have been dry.
+  // More stopped at a valve that should have been dry than any row loses.
   | unexplained(Score)
 
 pub fn advise(night: Tally) -> Advice {
@@ -30,15 +33,14 @@ pub fn advise(night: Tally) -> Advice {
   claim if result is :unexplained(score) {
     scores.all_scores(night).has(score)
       and score.flow > 0
-      and every other in scores.all_scores(night) {
-        other.stretches.is_empty() or other.loss() <= 0
-      }
+      and every row in scores.ranking(night) { row.loss() < score.litres() }
   }
 
   // She's never sent to a street whose flow rose, or whose homes explain all of its drop.
   claim if result is :listen(score) { not score.has_risen() and score.litres() > score.home_use() }
 
   if night.readings.size < 2 { return :too_early }
+  if unexplained_fall(night) is some(fall) { return :unexplained(fall) }
   worst = scores.ranking(night).first() else return :too_early
   prove every score in scores.all_scores(night) {
     if not score.stretches.is_empty() { worst.loss_per_km() >= score.loss_per_km() }
@@ -52,6 +54,14 @@ pub fn advise(night: Tally) -> Advice {
   }
 
   if worst.is_untested() { :not_cut_off(worst) } else { :listen(worst) }
+}
+
+// Returns the largest fall at a dry valve, if it's worth a walk and more than any row loses.
+fn unexplained_fall(night: Tally) -> Score? {
+  strays = scores.all_scores(night).filter(score => score.stretches.is_empty())
+  fall = try strays.max_by(stray => stray.litres())
+  outweighs_rows = scores.ranking(night).all(row => row.loss() < fall.litres())
+  if fall.litres() >= least_loss and outweighs_rows { fall } else { none }
 }
 
 pub spec fn is_losing_water(night: Tally) -> Bool {

@@ -14,3 +14,18 @@ test "a tiny loss that has been cut off isn't rounded away" {
   expect scores.all_scores(night).map(score => score.loss()) == [0, 1, -1]
   expect advise(night) == :listen(scores.score_at(night, 1))
 }
+
+test "the largest fall at a dry valve is named, or on a tie the one that was shut first" {
+  later = stepped(2.00, [(3, 1.80), (2, 1.50), (1, 0.80)])
+  expect advise(later) is :unexplained(largest) and largest.valve == 1
+  tied = stepped(2.00, [(3, 1.80), (2, 1.30), (1, 0.80)])
+  expect advise(tied) is :unexplained(earliest) and earliest.valve == 2
+}
+
+test "a fall at a dry valve has to be more than each row's loss" {
+  var night = stepped(1.00, [(3, 0.50), (1, 0.00)])
+  night.set_allowance(0)
+  expect advise(night) == :listen(scores.score_at(night, 0))
+  expect night.correct(0, 0.99)
+  expect advise(night) == :unexplained(scores.score_at(night, 1))
+}
