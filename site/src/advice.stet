@@ -9,6 +9,7 @@ pub const least_loss = 100
 pub type Advice =
   | too_early
   | no_loss
+  | small_losses
   | listen(Score)
   // The mains that are still on lose more, taken together, than any that has been cut off.
   | not_cut_off(Score)
@@ -18,21 +19,17 @@ pub type Advice =
 pub fn advise(night: Tally) -> Advice {
   claim (result is :too_early) == (night.readings.size < 2)
   claim (result is :no_loss) == (night.readings.size >= 2 and not is_losing_water(night))
-  claim if result is :listen(score) { scores.ranking(night).first() == score }
+  claim (result is :small_losses)
+    == (night.readings.size >= 2 and is_losing_water(night) and not is_worth_a_walk(night))
 
-  // If a stretch has a loss, the only reason to name no street is that the worst is several which
-  // no valve has cut off.
-  claim if result is :listen(score) { score.valve is not none or score.stretches.size == 1 }
-  claim if result is :not_cut_off(score) {
-    scores.ranking(night).first() == score
-      and score.loss() > 0
-      and score.valve is none
-      and score.stretches.size > 1
+  claim if result is :listen(score) | :not_cut_off(score) {
+    scores.ranking(night).first_where(row => row.loss() >= 100) == score
+      and (result is :not_cut_off(_)) == (score.valve is none and score.stretches.size > 1)
   }
 
   claim if result is :unexplained(score) {
     scores.all_scores(night).has(score)
-      and score.flow > 0
+      and score.litres() >= 100
       and every row in scores.ranking(night) { row.loss() < score.litres() }
   }
 
@@ -41,19 +38,11 @@ pub fn advise(night: Tally) -> Advice {
 
   if night.readings.size < 2 { return :too_early }
   if unexplained_fall(night) is some(fall) { return :unexplained(fall) }
-  worst = scores.ranking(night).first() else return :too_early
-  prove every score in scores.all_scores(night) {
-    if not score.stretches.is_empty() { worst.loss_per_km() >= score.loss_per_km() }
-  } by {
-    scores.the_worst_is_ranked_first(night, score)
+  if scores.ranking(night).first_where(row => row.loss() >= least_loss) is some(worst) {
+    return if worst.is_untested() { :not_cut_off(worst) } else { :listen(worst) }
   }
 
-  if worst.loss() <= 0 {
-    stray = scores.all_scores(night).first_where(score => score.loss() > 0) else return :no_loss
-    return :unexplained(stray)
-  }
-
-  if worst.is_untested() { :not_cut_off(worst) } else { :listen(worst) }
+  if scores.all_scores(night).any(score => score.loss() > 0) { :small_losses } else { :no_loss }
 }
 
 // Returns the largest fall at a dry valve, if it's worth a walk and more than any row loses.
@@ -68,24 +57,27 @@ pub spec fn is_losing_water(night: Tally) -> Bool {
   any score in scores.all_scores(night) { score.litres() > score.home_use() }
 }
 
+// A dry valve has no homes to allow for, so all of a fall there counts, here and above.
+pub spec fn is_worth_a_walk(night: Tally) -> Bool {
+  any score in scores.all_scores(night) { score.loss() >= 100 }
+}
+
 // The harm is that she cuts off the only leak, and isn't sent to it.
 pub proof fn a_lone_leak_is_found(night: Tally, step: Size) {
   require step + 1 < night.readings.size
 
   spec leak = scores.score_at(night, step)
 
-  require not leak.stretches.is_empty() and leak.loss() > 0
-  require every other in 0..night.readings.size {
-    other == step or scores.score_at(night, other).loss() <= 0
+  require not leak.stretches.is_empty() and leak.loss() >= 100
+  require every other in scores.all_scores(night) {
+    if other.stretches.is_empty() {
+      other.litres() <= leak.loss()
+    } else {
+      other.step == step or other.loss() < 100
+    }
   }
 
   claim advise(night) == :listen(leak)
-
-  prove advise(night) is not :unexplained(_)
-  prove advise(night) is not :no_loss
-  prove every score in scores.all_scores(night) { score == leak or score.loss() <= 0 }
-  prove every score in scores.ranking(night) { scores.all_scores(night).has(score) }
-  prove if advise(night) is :listen(score) | :not_cut_off(score) { score == leak }
 }
 
 // Another is that she acts on the ranking, though it has missed more water than any row loses.

@@ -88,3 +88,43 @@ test "a large fall at a dry valve comes before a street that loses less" {
     "The flow moved at valve 1, which should have been dry.",
   ]
 }
+
+const no_clear_leak: List<Text> = ["No clear leak", "Every loss is under 100 L/h."]
+
+test "losses under 100 L/h show only in the ranking" {
+  tab = open_with(["1.02", "0.96", "0.91", "0.81", "0.69", "0.61", "0.45", "0.23", "0.03"])
+  expect shown(tab, verdict) == no_clear_leak and shown(tab, ".map .suspect").is_empty()
+  tap(tab, "Ranking")
+  expect shown(tab, ".score h3, .score strong")[..2] == ["Quarry Close", "50"]
+}
+
+test "with no loss at all, there's no sign of a leak" {
+  tab = open_with(["0.9", "0.85"])
+  expect shown(tab, verdict) == ["No sign of a leak", "The homes' allowance covers the flow."]
+}
+
+test "a street that loses 100 L/h is worth the walk" {
+  tab = open_with(["1.26"])
+  step(tab, 5, "1.07")
+  tap(tab, "Ranking")
+  for _ in 0..3 { tab.click("Raise the allowance") }
+  expect shown(tab, verdict) == ["Listen on Mill Lane", "Losing 100 L/h along 400 m of main."]
+}
+
+test "a street that loses 99 L/h isn't" {
+  tab = open_with(["1"])
+  step(tab, 2, "0.86")
+  tap(tab, "Ranking")
+  expect shown(tab, ".working")[0] == "140 L/h, less 41 for 24 homes, over 180 m"
+  expect shown(tab, verdict) == no_clear_leak
+}
+
+test "the banner, the map and the chart pass over a first row that isn't worth the walk" {
+  tab = open_with(["1.23", "1.04", "0.91"])
+  expect shown(tab, verdict) == ["Listen on Larkfield", "Losing 125 L/h along 420 m of main."]
+  expect shown(tab, ".map .suspect text") == ["Larkfield"]
+  tap(tab, "Ranking")
+  expect shown(tab, ".score h3, .score strong")[..2] == ["Quarry Close", "494"]
+  tap(tab, "Readings")
+  expect shown(tab, ".staircase g:has(.worst) text") == ["V1"]
+}

@@ -32,6 +32,10 @@ pub data Verdict { headline: Text, detail: Text }
 pub fn verdict(night: Tally) -> Verdict {
   claim (result.headline == "No sign of a leak")
     == (night.readings.size >= 2 and not advice.is_losing_water(night))
+  claim (result.headline == "No clear leak")
+    == (night.readings.size >= 2
+      and advice.is_losing_water(night)
+      and not advice.is_worth_a_walk(night))
   claim if advice.advise(night) is :listen(score) { result.headline == "Listen on {place(score)}" }
 
   match advice.advise(night) {
@@ -43,6 +47,10 @@ pub fn verdict(night: Tally) -> Verdict {
     :no_loss => Verdict {
       headline: "No sign of a leak",
       detail: "The homes' allowance covers the flow.",
+    }
+    :small_losses => Verdict {
+      headline: "No clear leak",
+      detail: "Every loss is under {advice.least_loss} L/h.",
     }
     :unexplained(score) => Verdict {
       headline: "A drop isn't explained",
