@@ -6,31 +6,33 @@ import ./tally { Tally }
 // The least loss that's worth a walk, in litres an hour.
 pub const least_loss = 100
 
+// The first of these that applies is given.
 pub type Advice =
   | too_early
-  | no_loss
-  | small_losses
-  | listen(Score)
-  // The mains that are still on lose more, taken together, than any that has been cut off.
-  | not_cut_off(Score)
   // More stopped at a valve that should have been dry than any row loses.
   | unexplained(Score)
+  // The mains that are still on are worse, taken together, than the worst street so far.
+  | not_cut_off(rest: Score, so_far: Score?)
+  | listen(Score)
+  | small_losses
+  | no_loss
 
 pub fn advise(night: Tally) -> Advice {
-  claim (result is :too_early) == (night.readings.size < 2)
-  claim (result is :no_loss) == (night.readings.size >= 2 and not is_losing_water(night))
+  spec is_scored = night.readings.size >= 2
+  claim (result is :too_early) == not is_scored
+  claim (result is :unexplained(_)) == (is_scored and unexplained_fall(night) is not none)
+  claim (result is :not_cut_off(_, _))
+    == (is_scored and unexplained_fall(night) is none and is_the_rest_worse(night))
   claim (result is :small_losses)
-    == (night.readings.size >= 2 and is_losing_water(night) and not is_worth_a_walk(night))
+    == (is_scored and is_losing_water(night) and not is_worth_a_walk(night))
+  claim (result is :no_loss) == (is_scored and not is_losing_water(night))
 
-  claim if result is :listen(score) | :not_cut_off(score) {
-    scores.ranking(night).first_where(row => row.loss() >= 100) == score
-      and (result is :not_cut_off(_)) == (score.valve is none and score.stretches.size > 1)
-  }
-
-  claim if result is :unexplained(score) {
-    scores.all_scores(night).has(score)
-      and score.litres() >= 100
-      and every row in scores.ranking(night) { row.loss() < score.litres() }
+  claim match result {
+    :unexplained(fall) => unexplained_fall(night) == fall
+    :not_cut_off(rest, so_far) =>
+      scores.all_scores(night).has(rest) and is_the_rest(rest) and worst_street(night) == so_far
+    :listen(street) => worst_street(night) == street
+    else => true
   }
 
   // She's never sent to a street whose flow rose, or whose homes explain all of its drop.
@@ -38,19 +40,76 @@ pub fn advise(night: Tally) -> Advice {
 
   if night.readings.size < 2 { return :too_early }
   if unexplained_fall(night) is some(fall) { return :unexplained(fall) }
-  if scores.ranking(night).first_where(row => row.loss() >= least_loss) is some(worst) {
-    return if worst.is_untested() { :not_cut_off(worst) } else { :listen(worst) }
+
+  so_far = worst_street(night)
+  rest = scores.score_at(night, night.readings.size - 1)
+  if rest.is_untested() and rest.loss() >= least_loss {
+    street = so_far else return :not_cut_off(rest, none)
+    if rest.loss_per_km() > street.loss_per_km() or rest.loss() > street.loss() {
+      return :not_cut_off(rest, street)
+    }
   }
 
+  if so_far is some(street) { return :listen(street) }
   if scores.all_scores(night).any(score => score.loss() > 0) { :small_losses } else { :no_loss }
 }
 
 // Returns the largest fall at a dry valve, if it's worth a walk and more than any row loses.
 fn unexplained_fall(night: Tally) -> Score? {
+  claim (result is not none) == any fall in scores.all_scores(night) {
+    fall.stretches.is_empty()
+      and fall.litres() >= 100
+      and every row in scores.ranking(night) { row.loss() < fall.litres() }
+  }
+
+  claim if result is some(fall) {
+    scores.all_scores(night).has(fall) and fall.stretches.is_empty()
+  }
+
+  claim every other in scores.all_scores(night) {
+    if result is some(fall) and other.stretches.is_empty() {
+      other.litres() < fall.litres()
+        or (other.litres() == fall.litres() and other.step >= fall.step)
+    }
+  }
+
   strays = scores.all_scores(night).filter(score => score.stretches.is_empty())
   fall = try strays.max_by(stray => stray.litres())
   outweighs_rows = scores.ranking(night).all(row => row.loss() < fall.litres())
   if fall.litres() >= least_loss and outweighs_rows { fall } else { none }
+}
+
+// Returns the highest row that's worth a walk, leaving out the rest.
+fn worst_street(night: Tally) -> Score? {
+  claim if result is some(street) {
+    scores.ranking(night).has(street) and not is_the_rest(street) and street.loss() >= 100
+  }
+
+  claim every row in scores.ranking(night) {
+    if not is_the_rest(row) and row.loss() >= 100 {
+      result is some(street) and not ranks_above(row, street)
+    }
+  }
+
+  scores.ranking(night).first_where(row => not row.is_untested() and row.loss() >= least_loss)
+}
+
+// The rest is the row of several stretches that are still on supply.
+spec fn is_the_rest(row: Score) -> Bool { row.valve is none and row.stretches.size > 1 }
+
+spec fn ranks_above(row: Score, other: Score) -> Bool {
+  row.loss_per_km() > other.loss_per_km()
+    or (row.loss_per_km() == other.loss_per_km() and row.step < other.step)
+}
+
+spec fn is_the_rest_worse(night: Tally) -> Bool {
+  any rest in scores.all_scores(night) {
+    is_the_rest(rest)
+      and rest.loss() >= 100
+      and if worst_street(night) is some(street) {
+        ranks_above(rest, street) or rest.loss() > street.loss()
+      }
+  }
 }
 
 pub spec fn is_losing_water(night: Tally) -> Bool {
@@ -78,6 +137,14 @@ pub proof fn a_lone_leak_is_found(night: Tally, step: Size) {
   }
 
   claim advise(night) == :listen(leak)
+}
+
+// Another is that she walks to a street for a trickle, or while more is lost in the rest.
+pub proof fn no_walk_is_wasted(night: Tally) {
+  claim if advise(night) is :listen(street) {
+    street.loss() >= 100
+      and every row in scores.ranking(night) { not is_the_rest(row) or row.loss() <= street.loss() }
+  }
 }
 
 // Another is that she acts on the ranking, though it has missed more water than any row loses.

@@ -4,8 +4,8 @@ import ./driving { enter, open_with, shown, step, tap, tap_valve }
 with test_tabs
 
 test "the map shows which streets are dry, which valves are shut and where to listen" {
-  tab = open_with(["4.2", "4.1", "3.3"])
-  step(tab, 4, "2.95")
+  tab = open_with(["2.2", "2.1", "1.3"])
+  step(tab, 4, "0.95")
   expect shown(tab, ".map .dry text") == ["Larkfield", "Quarry Close", "Beacon Hill", "Orchard Way"]
   expect shown(tab, ".map .suspect text") == ["Quarry Close"]
   tap(tab, "Start reopening")

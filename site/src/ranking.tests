@@ -41,7 +41,7 @@ test "stretches that one valve cut off together are named together" {
 }
 
 test "a rise is flagged, and casts doubt on the drop after it" {
-  tab = open_with(["2", "2.5", "1.8"])
+  tab = open_with(["1.7", "2.2", "1.5"])
   expect shown(tab, verdict) == [
     "Listen on Quarry Close",
     "Losing 659 L/h along 180 m of main.",
@@ -127,4 +127,32 @@ test "the banner, the map and the chart pass over a first row that isn't worth t
   expect shown(tab, ".score h3, .score strong")[..2] == ["Quarry Close", "494"]
   tap(tab, "Readings")
   expect shown(tab, ".staircase g:has(.worst) text") == ["V1"]
+}
+
+test "the banner waits while the rest loses more than a street that ranks above it" {
+  tab = open_with(["2.69", "2.45"])
+  expect shown(tab, verdict) == [
+    "The worst is still ahead",
+    "1,495 L/h is lost in the 8 stretches not cut off. So far: Larkfield, 175 L/h.",
+  ]
+  expect shown(tab, ".map .suspect").is_empty()
+  tap(tab, "Ranking")
+  expect shown(tab, ".score h3, .score strong")
+    == ["Larkfield", "417", "8 stretches not cut off", "401"]
+  tap(tab, "Readings")
+  expect tab.count(css(".staircase .worst")) == 0
+  tap(tab, "Valves")
+  step(tab, 2, "1")
+  expect shown(tab, verdict) == ["Listen on Quarry Close", "Losing 1,409 L/h along 180 m of main."]
+}
+
+test "while the banner waits, the warning of a rise goes by the rest and not by the street" {
+  tab = open_with(["2.6", "2.7", "2.45"])
+  expect shown(tab, ".verdict p")
+    == ["1,535 L/h is lost in the 7 stretches not cut off. So far: Quarry Close, 209 L/h."]
+  step(tab, 3, "2.5")
+  expect shown(tab, ".verdict p") == [
+    "1,689 L/h is lost in the 6 stretches not cut off. So far: Quarry Close, 209 L/h.",
+    "This follows a rise, so it may be overstated.",
+  ]
 }

@@ -61,13 +61,14 @@ pub fn verdict(night: Tally) -> Verdict {
       headline: "Listen on {place(score)}",
       detail: "Losing {figure(score.loss())} L/h along {figure(score.metres())} m of main.",
     }
-    :not_cut_off(score) => Verdict {
+    :not_cut_off(rest, so_far) => Verdict {
       headline: if night.is_stepping() {
         "The worst is still ahead"
       } else {
         "The worst wasn't reached"
       },
-      detail: "{figure(score.loss())} L/h is lost in the {place(score)}.",
+      detail: "{figure(rest.loss())} L/h is lost in the {place(rest)}."
+        + (so_far.map(street => " So far: {place(street)}, {figure(street.loss())} L/h.") else ""),
     }
   }
 }
@@ -75,7 +76,7 @@ pub fn verdict(night: Tally) -> Verdict {
 // Returns any reasons to doubt the verdict.
 pub fn warnings(night: Tally) -> List<Text> {
   var found = List<Text>()
-  if advice.advise(night) is :listen(score) | :not_cut_off(score)
+  if advice.advise(night) is :listen(score) | :not_cut_off(score, _)
       and advice.follows_a_rise(night, score) {
     found.push("This follows a rise, so it may be overstated.")
   }
