@@ -9,6 +9,11 @@ main { display: flex; flex: 1; flex-direction: column; gap: 0.625rem; padding: 0
 .work { outline: none; }
 .with-map .work { flex: none; }
 
+/* Like a question, it sits under the thumb and leaves the count in sight. */
+.open-again { margin-block: auto 1rem; border: 1px solid var(--line); }
+.open-again h2 { color: var(--shut); font-size: 1.5rem; }
+.open-again p { margin-block: 0.5rem 1.25rem; }
+
 .tab-bar {
   position: sticky;
   bottom: 0;

@@ -89,9 +89,22 @@ view Page() {
         on.close={state.show_report(none)}
       />
     }
+    if state.valve_to_open is some(valve) {
+      <OpenAgain valve={valve} on.close={state.tell_to_open(none)}/>
+    }
     <dialog.ConfirmDialog/>
     <toasts.ToastList/>
   </div>
+}
+
+view OpenAgain(valve: Valve, on.close) {
+  <dialog.AlertDialog class="open-again" aria-labelledby="open-again" on.close={on.close()}>
+    <h2 id="open-again">"Open valve {valve} again"</h2>
+    <p>"The starting flow needs every valve open. Valve {valve} isn't in the count."</p>
+    <div class="actions">
+      <button class="big primary" on.click={on.close()}>"It's open"</button>
+    </div>
+  </dialog.AlertDialog>
 }
 
 view Screens() {

@@ -220,6 +220,23 @@ test "the count is unknown after a damaged save, until she says that every valve
   expect shown(tab, ".count, .supply span") == ["0 valves shut", "Every home has water"]
 }
 
+test "one valve that's open again doesn't make the count known after a damaged save" {
+  tab = open_tab("/")
+  tab.store(:unsent, "step-test", "damaged")
+  tab.reload()
+  tap(tab, css(".marker", text: "5"))
+  expect tab.is_visible("Open valve 5 again") and shut_count(tab) == "?"
+  tap(tab, "It's open")
+  expect shown(tab, ".count, .supply span") == unknown_count
+}
+
+test "another tab's start doesn't dismiss the notice to open a valve again" {
+  first = open_tab("/")
+  tap(first, css(".marker", text: "3"))
+  _ = open_with(["4.2"])
+  expect first.is_visible("Open valve 3 again")
+}
+
 type StrayTap = Int where 0 <= it <= 3
 type StrayTaps = List<StrayTap> where it.size <= 4
 

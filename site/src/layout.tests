@@ -55,6 +55,9 @@ test "on every screen, the count is in sight and largest, and the buttons suit a
   tab = open_tab("/")
   tab.resize(width, height)
   check_screen(tab)
+  tap(tab, css(".marker", text: "5"))
+  check_screen(tab)
+  tap(tab, "It's open")
   tap(tab, "Start the test")
   enter(tab, "0")
   tap_valve(tab, 6)
@@ -145,5 +148,14 @@ test "a glove that bounces presses once" {
 test "a glove that bounces on a valve that's refused gets one notice" {
   tab = open_tab("/")
   bounce_on(tab, css(".marker", text: "8"))
-  expect tab.count(css(".toast")) == 1
+  expect shown(tab, "dialog h2, .toast") == ["Open valve 8 again"]
+
+  // A tap beside the notice leaves it up, and a bounce on its button presses nothing behind it.
+  tab.point_at(css("dialog"), 40.0, -60.0)
+  tab.pointer_down()
+  tab.pointer_up()
+  wait(1s)
+  expect tab.is_visible("Open valve 8 again")
+  bounce_on(tab, "It's open")
+  expect tab.count(css("dialog")) == 0 and tab.is_visible("Start the test")
 }

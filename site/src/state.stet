@@ -34,6 +34,9 @@ pub var keypad: Size? = none
 // The test whose report is open.
 pub var reported: Tally? = none
 
+// A valve that she tapped before the starting flow, and has been told to open again.
+pub var valve_to_open: Valve? = none
+
 // A glove often taps twice. Taps are ignored for a moment after the screen changes, so that the
 // second one can't land on whatever has just appeared.
 pub action settle() {
@@ -54,6 +57,11 @@ pub fn close_keypad() {
 
 pub fn show_report(finished: Tally?) {
   @reported = finished
+  settle()
+}
+
+pub fn tell_to_open(valve: Valve?) {
+  @valve_to_open = valve
   settle()
 }
 
@@ -117,7 +125,7 @@ pub fn press_valve(valve: Valve) {
     (:shut, _) if is_reopening() => reopen(valve)
     (:shut, _) => ask_if_reopened(valve)
     (:open, :shutting) => shut(valve)
-    (:open, :unstarted) => refuse(valve, "Enter the starting flow first.")
+    (:open, :unstarted) => tell_to_open(valve)
     (:open, :waiting(other)) => ask_if_shut(valve, "Valve {other} still needs its reading.")
     (:open, :too_soon(_)) => ask_if_shut(valve, "An earlier valve has no reading.")
     (:open, :reopening) => ask_if_shut(valve, "You're reopening now.")

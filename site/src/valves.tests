@@ -105,7 +105,14 @@ test "reopening goes by the order of shutting, and not by the valves' numbers" {
 test "a stray tap before the start or after the finish counts no valve, and she's told why" {
   tab = test_tabs.open_tab("/")
   tap(tab, css(".marker", text: "5"))
-  expect tab.is_visible("Valve 5 isn't counted as shut. Enter the starting flow first.")
+  test_tabs.wait(1m)
+  expect shown(tab, "dialog :is(h2, p, button), .toast") == [
+    "Open valve 5 again",
+    "The starting flow needs every valve open. Valve 5 isn't in the count.",
+    "It's open",
+  ]
+  tap(tab, "It's open")
+  expect tab.count(css("dialog")) == 0 and shut_count(tab) == "0"
   tap(tab, "Start the test")
   enter(tab, "4.2")
   tap(tab, "Finish the test")
