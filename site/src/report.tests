@@ -101,3 +101,33 @@ test "however late the last taps come, every date that's shown is that of the re
   dated = shown(tab, ".earlier small, .report .quiet") + [tab.copied() else ""]
   expect dated.map(text => text.contains("Jan 8, 2027")) == [true, true, true]
 }
+
+// Returns the rows of one of the report's tables.
+fn rows(tab: BrowserTab, table: Str) -> List<Text> {
+  columns = max(tab.count(css(".report {table} th")), 1)
+  shown(tab, ".report {table} td").chunks(columns).map(cells => cells.join(" | "))
+}
+
+test "the report gives both figures for each row, on screen and as copied, now or later" {
+  tab = open_with(["2.69", "2.45"])
+  reopen_and_finish(tab, [1])
+  if each(false, true) {
+    tap(tab, "New test")
+    tap(tab, css(".earlier span", text: "The worst wasn't reached"))
+  } else {
+    tap(tab, "See the report")
+  }
+
+  expect shown(tab, ".report h2") == ["The worst wasn't reached"]
+  expect tab.has_text(css(".report"), "So far: Larkfield, 175 L/h.")
+  expect rows(tab, ".losses") == ["Larkfield | 175 | 417", "8 stretches not cut off | 1,495 | 401"]
+  tap(tab, "Copy as text")
+  expect (tab.copied() else "").lines()[1..6] == [
+    "The worst wasn't reached. 1,495 L/h is lost in the 8 stretches not cut off. "
+      + "So far: Larkfield, 175 L/h. The starting flow was 2.69 m³/h. Each home was allowed 1.7 L/h.",
+    "",
+    "Losses, worst first",
+    "Larkfield: 175 L/h, 417 per km",
+    "8 stretches not cut off: 1,495 L/h, 401 per km",
+  ]
+}
