@@ -1,8 +1,10 @@
 import json
 import test_tabs { BrowserTab, css, open_tab, wait }
+import ./district { Valve }
 import ./driving { enter, open_with, reopen_and_finish, shown, step, tap, tap_valve }
 import ./examples { stepped, two_am }
 import ./notebook { Notebook }
+import ./tally { Reading }
 
 with test_tabs
 
@@ -130,4 +132,36 @@ test "the report gives both figures for each row, on screen and as copied, now o
     "Larkfield: 175 L/h, 417 per km",
     "8 stretches not cut off: 1,495 L/h, 401 per km",
   ]
+}
+
+test "whatever was saved, the report shows its whole ranking, and copies the rows that it shows" (
+  start: Reading,
+  steps: List<(Valve, Reading)>,
+) {
+  set_time_limit(120s)
+  var night = stepped(start, [])
+  for (valve, reading) in steps {
+    if night.shut(valve, two_am()) { expect night.record(reading) }
+  }
+
+  for valve in night.shut_valves() { expect night.reopen(valve, two_am()) }
+  expect night.finish(two_am())
+
+  tab = open_tab("/")
+  tab.store(:unsent, "step-test", json.encode(Notebook { earlier: [night] }))
+  wait(1s)
+  tap(tab, css(".earlier"))
+  on_screen = rows(tab, ".losses")
+  expect on_screen == scores.ranking(night).map(
+    row => "{words.place(row)} | {words.figure(row.loss())} | {words.figure(row.loss_per_km())}"
+  )
+
+  // After the summary, each paragraph is a heading and the rows of one table.
+  tap(tab, "Copy as text")
+  copied = (tab.copied() else "").split_text("\n\n").list()
+  expect copied.size == 1 + tab.count(css(".report table"))
+  expect copied[1].lines()[1..]
+      .map(line => line.replace(": ", " | ").replace(" L/h, ", " | ").replace(" per km", ""))
+    == on_screen
+  expect copied[2].lines().size == 1 + rows(tab, ".log").size
 }
