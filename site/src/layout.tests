@@ -90,7 +90,8 @@ test "the count is largest beside a whole night's banner and report, and can't b
     tap(tab, "See the report")
     check_screen(tab)
     measured = other_figures(tab).map(figure => figure.0)
-    for text in shown(tab, ".verdict p, .report p, .report td") { expect measured.has(text) }
+    figures = shown(tab, ".verdict p, .report p, .log td, .losses td:not(:first-child)")
+    for text in figures { expect measured.has(text) }
     tap(tab, "Close")
   }
 }
@@ -105,6 +106,17 @@ test "a small phone needs no scrolling to shut a valve and save its reading" {
   step(tab, 1, "2.9")
   last = tab.bounding_box("Start reopening")
   expect last.y + last.height <= tab.bounding_box("Valves").y < 600.0
+}
+
+test "the report's longest name and largest figures fit a small phone" {
+  tab = open_with(["0"])
+  tab.resize(360, 640)
+  for (valve, flow) in [(2, "999.99"), (3, "9"), (5, "8"), (6, "7")] { step(tab, valve, flow) }
+  reopen_and_finish(tab, [6, 5, 3, 2])
+  tap(tab, "See the report")
+  cells = shown(tab, ".losses td")
+  expect cells.has("Church Street and Orchard Way") and cells.has("−5,555,728")
+  expect not tab.overflows_horizontally(css(".losses"))
 }
 
 test "the warning of a full store is in sight, and leaves the keypad where it was" {

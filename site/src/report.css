@@ -14,3 +14,7 @@
 .contents p { margin-bottom: 0.5rem; }
 h2 { font-size: 1.5rem; }
 .contents :global(:is(td, th)) { padding-inline: 0.5rem; background: var(--surface); font-size: 1rem; }
+.losses { margin-bottom: 1rem; }
+
+/* A long name wraps, so that its figures stay on a small phone's screen. */
+.losses :global(:is(td, th):first-child) { white-space: normal; }

@@ -10,6 +10,9 @@ import ./scores
 import ./tally { Tally }
 import ./words
 
+data Loss { place: Text, litres: Text, per_km: Text }
+pub Loss is fields.Fields
+
 data Line { valve: Text, shut: Text, reopened: Text, flow: Text }
 pub Line is fields.Fields
 
@@ -26,7 +29,14 @@ pub view Report(night: Tally, is_practice: Bool, on.close) {
       <p class="quiet">{@title}</p>
       <h2>{words.verdict(night).headline}</h2>
       <p>{summary(night)}</p>
-      <data_table.Table table={@table} label="Valve log" cards={false} empty="No valve was shut."/>
+      <Losses night={night}/>
+      <data_table.Table
+        class="log"
+        table={@table}
+        label="Valve log"
+        cards={false}
+        empty="No valve was shut."
+      />
     </div>
     <div class="actions">
       <button class="big" on.click={on.close()}>"Close"</button>
@@ -35,6 +45,23 @@ pub view Report(night: Tally, is_practice: Bool, on.close) {
       </button>
     </div>
   </dialog.Dialog>
+}
+
+view Losses(night: Tally) {
+  live columns = [
+    data_table.column("place", "Losses, worst first", sortable: false),
+    data_table.column("litres", "L/h", sortable: false, numeric: true),
+    data_table.column("per_km", "per km", sortable: false, numeric: true),
+  ]
+  live table = data_table.table(losses(night), loss => loss.place, @columns)
+
+  <data_table.Table
+    class="losses"
+    table={@table}
+    label="Ranking"
+    cards={false}
+    empty="No flow was read."
+  />
 }
 
 action copy_report(text: Text) {
@@ -62,6 +89,14 @@ fn summary(night: Tally) -> Text {
   sentences.join(" ")
 }
 
+fn losses(night: Tally) -> List<Loss> {
+  scores.ranking(night).map(score => Loss {
+    place: words.place(score),
+    litres: words.figure(score.loss()),
+    per_km: words.figure(score.loss_per_km()),
+  })
+}
+
 fn lines(night: Tally) -> List<Line> {
   List.filled_by(night.closures.size, step => {
     closure = night.closures[step]
@@ -81,9 +116,9 @@ fn flow_after(night: Tally, step: Size) -> Text {
 
 fn as_text(title: Str, night: Tally) -> Text {
   var text = "Step test of {title}\n{words.verdict(night).headline}. {summary(night)}\n"
-  text.add("\nLoss in L/h per km\n")
-  for score in scores.ranking(night) {
-    text.add("{words.place(score)}: {words.figure(score.loss_per_km())}\n")
+  text.add("\nLosses, worst first\n")
+  for loss in losses(night) {
+    text.add("{loss.place}: {loss.litres} L/h, {loss.per_km} per km\n")
   }
 
   text.add("\nValve log\n")

@@ -22,9 +22,15 @@ fn open_report() -> BrowserTab {
   tab
 }
 
+// Returns the rows of one of the report's tables.
+fn rows(tab: BrowserTab, table: Str) -> List<Text> {
+  columns = tab.count(css(".report {table} th"))
+  shown(tab, ".report {table} td").chunks(columns).map(cells => cells.join(" | "))
+}
+
 test "the report logs when each valve was shut and reopened" {
   tab = open_report()
-  expect shown(tab, ".report td").chunks(4).map(cells => cells.join(" | ")) == [
+  expect rows(tab, ".log") == [
     "2 | 2:00 AM | 2:30 AM | 1.20",
     "1 | 2:00 AM | 2:31 AM | 1.25 (rose)",
     "5 | 2:10 AM | 2:32 AM | not read",
@@ -38,10 +44,10 @@ test "the report can be copied as a message" {
     Step test of Heron Reach, Jan 8, 2027, 2:00 AM
     Listen on Quarry Close. Losing 759 L/h along 180 m of main. The starting flow was 2.00 m³/h. Each home was allowed 1.7 L/h.
 
-    Loss in L/h per km
-    Quarry Close: 4,217
-    7 stretches not cut off: 94
-    Larkfield: −274
+    Losses, worst first
+    Quarry Close: 759 L/h, 4,217 per km
+    7 stretches not cut off: 335 L/h, 94 per km
+    Larkfield: −115 L/h, −274 per km
 
     Valve log
     Valve 2: shut 2:00 AM, reopened 2:30 AM, flow 1.20
@@ -66,11 +72,12 @@ test "earlier tests are kept, with the newest first" {
   expect shown(tab, ".report h2") == ["Listen on Larkfield"]
 }
 
-test "a test that shut no valve has an empty report, and isn't kept" {
+test "a test that shut no valve has an empty valve log, and isn't kept" {
   tab = open_with(["2"])
   tap(tab, "Finish the test")
   tap(tab, "See the report")
   expect shown(tab, ".report h2") == ["Nothing was scored"] and tab.is_visible("No valve was shut.")
+  expect rows(tab, ".losses") == ["9 stretches not cut off | 980 | 236"]
   tap(tab, "Close")
   tap(tab, "New test")
   expect tab.is_visible("Start the test") and shown(tab, ".earlier").is_empty()
@@ -102,12 +109,6 @@ test "however late the last taps come, every date that's shown is that of the re
   tap(tab, "Copy as text")
   dated = shown(tab, ".earlier small, .report .quiet") + [tab.copied() else ""]
   expect dated.map(text => text.contains("Jan 8, 2027")) == [true, true, true]
-}
-
-// Returns the rows of one of the report's tables.
-fn rows(tab: BrowserTab, table: Str) -> List<Text> {
-  columns = max(tab.count(css(".report {table} th")), 1)
-  shown(tab, ".report {table} td").chunks(columns).map(cells => cells.join(" | "))
 }
 
 test "the report gives both figures for each row, on screen and as copied, now or later" {
