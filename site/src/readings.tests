@@ -82,3 +82,9 @@ test "a drop at a valve that had no water blames no street" {
   expect shown(tab, "#reading-2 small") == ["Already cut off", "Down 0.15"]
   expect tab.is_visible("The flow moved at valve 1, which should have been dry.")
 }
+
+test "a total of drops below zero has a minus sign" {
+  tab = open_with(["4", "4.3"])
+  tap(tab, "Readings")
+  expect shown(tab, ".balance dd") == ["−0.30", "4.30", "4.00"]
+}
