@@ -1,11 +1,12 @@
 import json
 import test_tabs { BrowserTab, css, open_tab, wait }
+import ./district { Valve }
 import ./driving {
   enter, key_in, open_with, reopen_and_finish, shown, shut_count, step, tap, tap_valve,
 }
-import ./examples { stepped, two_am }
+import ./examples { finished, stepped, two_am }
 import ./notebook { Notebook }
-import ./tally { Tally }
+import ./tally { Reading, Tally }
 
 with test_tabs
 
@@ -257,6 +258,23 @@ test "wherever a save with a shut valve is cut short, stray taps never get her a
   }
 
   expect shown(tab, ".count, .supply span") == unknown_count
+}
+
+test "whatever the readings, no screen puts a hyphen before a figure" (
+  start: Reading,
+  steps: List<(Valve, Reading)>,
+) {
+  set_time_limit(120s)
+  tab = open_tab("/")
+  save_unheard(tab, finished(start, steps))
+  tab.reload()
+
+  targets: List<Text> = ["Ranking", "Readings", "Valves", "See the report", "Copy as text"]
+  for target in targets {
+    tap(tab, target)
+    text = tab.screen() + (tab.copied() else "")
+    for digit in 0..=9 { expect not text.contains("-{digit}") }
+  }
 }
 
 test "the page opens again with no signal" {

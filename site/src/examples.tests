@@ -18,6 +18,18 @@ pub fn stepped(start: Reading, steps: [(Valve, Reading)]) -> Tally {
   night
 }
 
+// Like `stepped`, but it skips a valve that's already shut, and then reopens them all and finishes.
+pub fn finished(start: Reading, steps: [(Valve, Reading)]) -> Tally {
+  var night = stepped(start, [])
+  for (valve, reading) in steps {
+    if night.shut(valve, two_am()) { expect night.record(reading) }
+  }
+
+  for valve in night.shut_valves() { expect night.reopen(valve, two_am()) }
+  expect night.finish(two_am())
+  night
+}
+
 // High Street has the largest drop, but Quarry Close loses far more for its length.
 pub fn whole_night() -> Tally {
   stepped(4.20, [

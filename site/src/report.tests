@@ -2,7 +2,7 @@ import json
 import test_tabs { BrowserTab, css, open_tab, wait }
 import ./district { Valve }
 import ./driving { enter, open_with, reopen_and_finish, shown, step, tap, tap_valve }
-import ./examples { stepped, two_am }
+import ./examples { finished, stepped, two_am }
 import ./notebook { Notebook }
 import ./tally { Reading }
 
@@ -140,14 +140,7 @@ test "whatever was saved, the report shows its whole ranking, and copies the row
   steps: List<(Valve, Reading)>,
 ) {
   set_time_limit(120s)
-  var night = stepped(start, [])
-  for (valve, reading) in steps {
-    if night.shut(valve, two_am()) { expect night.record(reading) }
-  }
-
-  for valve in night.shut_valves() { expect night.reopen(valve, two_am()) }
-  expect night.finish(two_am())
-
+  night = finished(start, steps)
   tab = open_tab("/")
   tab.store(:unsent, "step-test", json.encode(Notebook { earlier: [night] }))
   wait(1s)
