@@ -27,7 +27,7 @@ view Balance() {
   latest = state.night.readings.last() else return
 
   <dl class="balance">
-    <div><dt>"All drops"</dt><dd>"{scores.total_drop(state.night)}"</dd></div>
+    <div><dt>"All drops"</dt><dd>{words.flow_figure(scores.total_drop(state.night))}</dd></div>
     <div><dt>"Latest"</dt><dd>"{latest}"</dd></div>
     <div><dt>"Start, m³/h"</dt><dd>"{start}"</dd></div>
   </dl>

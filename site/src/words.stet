@@ -14,6 +14,8 @@ pub fn change(drop: Flow) -> Text {
 
 pub fn figure(number: Int) -> Text { number.with_commas().replace("-", "−") }
 
+pub fn flow_figure(flow: Flow) -> Text { "{flow}".replace("-", "−") }
+
 // Several stretches go by the one that's nearest the meter, which is listed last.
 pub fn place(score: Score) -> Text {
   claim if score.stretches is [only] { result == only.street }
