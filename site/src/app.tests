@@ -1,5 +1,6 @@
 import json
 import test_tabs { BrowserTab, css, open_tab, wait }
+import ./advice
 import ./district { Valve }
 import ./driving {
   enter, key_in, open_with, reopen_and_finish, shown, shut_count, step, tap, tap_valve,
@@ -258,6 +259,36 @@ test "wherever a save with a shut valve is cut short, stray taps never get her a
   }
 
   expect shown(tab, ".count, .supply span") == unknown_count
+}
+
+test "whatever was saved, the map, the chart, the report and the list follow the banner" (
+  start: Reading,
+  steps: List<(Valve, Reading)>,
+) {
+  set_time_limit(120s)
+  night = finished(start, steps)
+  var streets = List<Text>(), columns = List<Text>()
+  if advice.advise(night) is :listen(row) {
+    for stretch in row.stretches { streets.push(stretch.street) }
+    if row.valve is some(valve) { columns.push("V{valve}") }
+  }
+
+  tab = open_tab("/")
+  save_unheard(tab, night)
+  tab.reload()
+  headline = shown(tab, ".verdict h2")
+  sentences = shown(tab, ".verdict p").join(" ")
+  expect headline[0].starts_with("Listen on") != streets.is_empty()
+  expect shown(tab, ".map .suspect text") == streets
+  tap(tab, "Readings")
+  expect shown(tab, ".staircase g:has(.worst) text") == columns
+  tap(tab, "Valves")
+  tap(tab, "New test")
+  if steps.is_empty() { return }
+
+  expect shown(tab, ".earlier span") == headline
+  tap(tab, css(".earlier"))
+  expect shown(tab, ".report h2") == headline and tab.has_text(css(".report"), sentences)
 }
 
 test "whatever the readings, no screen puts a hyphen before a figure" (
