@@ -43,6 +43,11 @@ pub fn advise(night: Tally) -> Advice {
 
   so_far = worst_street(night)
   rest = scores.score_at(night, night.readings.size - 1)
+  prove every score in scores.all_scores(night) {
+    score == rest or (score.valve is not none and score.step < rest.step)
+  }
+
+  prove if so_far is some(street) { scores.all_scores(night).has(street) }
   if rest.is_untested() and rest.loss() >= least_loss {
     street = so_far else return :not_cut_off(rest, none)
     if rest.loss_per_km() > street.loss_per_km() or rest.loss() > street.loss() {
@@ -51,6 +56,12 @@ pub fn advise(night: Tally) -> Advice {
   }
 
   if so_far is some(street) { return :listen(street) }
+
+  prove every row in scores.ranking(night) { scores.all_scores(night).has(row) }
+  prove every row in scores.ranking(night) { row.loss() < 100 }
+  prove every score in scores.all_scores(night) { score.stretches.is_empty() or score.loss() < 100 }
+
+  prove every score in scores.all_scores(night) { score.loss() < 100 }
   if scores.all_scores(night).any(score => score.loss() > 0) { :small_losses } else { :no_loss }
 }
 
@@ -85,13 +96,30 @@ fn worst_street(night: Tally) -> Score? {
     scores.ranking(night).has(street) and not is_the_rest(street) and street.loss() >= 100
   }
 
-  claim every row in scores.ranking(night) {
-    if not is_the_rest(row) and row.loss() >= 100 {
+  claim every row in scores.all_scores(night) {
+    if not row.stretches.is_empty() and not is_the_rest(row) and row.loss() >= 100 {
       result is some(street) and not ranks_above(row, street)
     }
   }
 
-  scores.ranking(night).first_where(row => not row.is_untested() and row.loss() >= least_loss)
+  ranked = scores.ranking(night)
+  prove every lower in 0..ranked.size {
+    every higher in 0..=lower { not ranks_above(ranked[lower], ranked[higher]) }
+  } by {
+    no_row_outranks_an_earlier_one(night, lower)
+  }
+
+  ranked.first_where(row => not row.is_untested() and row.loss() >= least_loss)
+}
+
+proof fn no_row_outranks_an_earlier_one(night: Tally, at: Size) {
+  spec ranked = scores.ranking(night)
+
+  require at < ranked.size
+
+  claim every earlier in 0..=at { not ranks_above(ranked[at], ranked[earlier]) }
+
+  if at > 0 { no_row_outranks_an_earlier_one(night, at - 1) }
 }
 
 // The rest is the row of several stretches that are still on supply.
@@ -112,11 +140,11 @@ spec fn is_the_rest_worse(night: Tally) -> Bool {
   }
 }
 
+// In this and the next, all of a fall at a dry valve is a loss, since it has no homes to allow for.
 pub spec fn is_losing_water(night: Tally) -> Bool {
   any score in scores.all_scores(night) { score.litres() > score.home_use() }
 }
 
-// A dry valve has no homes to allow for, so all of a fall there counts, here and above.
 pub spec fn is_worth_a_walk(night: Tally) -> Bool {
   any score in scores.all_scores(night) { score.loss() >= 100 }
 }
@@ -137,6 +165,17 @@ pub proof fn a_lone_leak_is_found(night: Tally, step: Size) {
   }
 
   claim advise(night) == :listen(leak)
+
+  prove every row in scores.ranking(night) {
+    scores.all_scores(night).has(row) and not row.stretches.is_empty()
+  }
+
+  prove every row in scores.ranking(night) { row == leak or row.loss() < 100 }
+  prove scores.all_scores(night)[step] == leak
+  prove scores.ranking(night).has(leak)
+  prove unexplained_fall(night) is none
+  prove worst_street(night) == leak
+  prove not is_the_rest_worse(night)
 }
 
 // Another is that she walks to a street for a trickle, or while more is lost in the rest.

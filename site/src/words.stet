@@ -38,7 +38,13 @@ pub fn verdict(night: Tally) -> Verdict {
     == (night.readings.size >= 2
       and advice.is_losing_water(night)
       and not advice.is_worth_a_walk(night))
-  claim if advice.advise(night) is :listen(score) { result.headline == "Listen on {place(score)}" }
+  claim match advice.advise(night) {
+    :too_early => result.headline is "Nothing scored yet" | "Nothing was scored"
+    :unexplained(_) => result.headline == "A drop isn't explained"
+    :not_cut_off(_, _) => result.headline is "The worst is still ahead" | "The worst wasn't reached"
+    :listen(score) => result.headline == "Listen on {place(score)}"
+    :small_losses | :no_loss => true
+  }
 
   match advice.advise(night) {
     :too_early if not night.is_stepping() => Verdict {
