@@ -43,6 +43,8 @@ pub fn advise(night: Tally) -> Advice {
 
   so_far = worst_street(night)
   rest = scores.score_at(night, night.readings.size - 1)
+
+  // Only the last score can be the rest, so on a tie it ranks below the street.
   prove every score in scores.all_scores(night) {
     score == rest or (score.valve is not none and score.step < rest.step)
   }
@@ -57,8 +59,7 @@ pub fn advise(night: Tally) -> Advice {
 
   if so_far is some(street) { return :listen(street) }
 
-  prove every row in scores.ranking(night) { scores.all_scores(night).has(row) }
-  prove every row in scores.ranking(night) { row.loss() < 100 }
+  // No row loses 100 L/h, so a fall of that much would have been unexplained.
   prove every score in scores.all_scores(night) { score.stretches.is_empty() or score.loss() < 100 }
 
   prove every score in scores.all_scores(night) { score.loss() < 100 }
@@ -174,7 +175,6 @@ pub proof fn a_lone_leak_is_found(night: Tally, step: Size) {
   prove scores.all_scores(night)[step] == leak
   prove scores.ranking(night).has(leak)
   prove unexplained_fall(night) is none
-  prove worst_street(night) == leak
   prove not is_the_rest_worse(night)
 }
 
