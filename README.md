@@ -45,6 +45,7 @@ The map and the chart mark a street only while she's told to listen on it. The r
 
 - The phone is held upright. There's no sideways layout.
 - A digit that's tapped twice types twice, even if it was a glove's bounce.
+- The notice to open a valve again isn't saved, so a reload dismisses it, as Escape does.
 - If two tabs save within a few milliseconds, one change may be lost. A tab that couldn't save keeps its own count, and its warning, once another tab has saved.
 - If the browser's data is cleared, the count is 0 with no warning.
 - A damaged save takes the earlier tests off the page too, since they're in the same save.
@@ -69,8 +70,10 @@ Of the ranking and the advice (scores.stet, advice.stet and words.stet):
 - The allowance for homes, the loss and the loss per km are the figures that "How it scores" describes.
 - Once there's a starting flow, each stretch is ranked exactly once. The ranking follows loss per km, with ties in the order that they were cut off.
 - Once a valve has its reading, the headline is "No sign of a leak" exactly when no row of the ranking has a loss and the flow didn't fall at a dry valve. The allowances then cover the whole starting flow.
-- Once a valve has its reading and a row has a loss, the headline says to listen on the first row, unless that's several stretches that are still on supply.
-- If just one row has a loss, and a valve has cut it off, she's sent there. She's never sent to a stretch whose flow rose, or whose allowance covers its drop.
+- Once a valve has its reading, the banner gives the first of its five rules that applies, and picks the valve or the rows that the rule names. Putting those into the detail's words is only tested, and so is the choice between "still ahead" and "wasn't reached".
+- She's never told to listen on a row that loses under 100 L/h, or less than the rest does, or whose flow rose.
+- If any row loses 100 L/h or more, the headline is neither "No clear leak" nor "No sign of a leak".
+- If just one row loses 100 L/h or more, a valve has cut it off, and no fall at a dry valve exceeds its loss, she's sent there.
 
 Of every tap, even on a button that's added later (app.stet and notebook.stet):
 
@@ -94,20 +97,20 @@ Of every tap, even on a button that's added later (app.stet and notebook.stet):
 
 ### Only tested
 
-- When a reading or the next valve is due, which change each button asks for, the questions before a valve out of turn and after a damaged save, and that a tap that's refused says so.
+- When a reading or the next valve is due, which change each button asks for, the questions before a valve out of turn and after a damaged save, the notice to open a valve again, and that a tap that's refused says so.
 - That the district's routes form a tree, and that a practice's leak is found on any stretch.
-- All that's drawn: the count, the banner and its warnings, the name of a row of several streets, the lists, the map, the chart and the report.
+- All that's drawn: the count, the banner and its warnings, the name of a row of several streets, the lists, the map, the chart and the report, and that a figure below zero has a minus sign.
 - That the count is the largest figure and stays in sight, and that the page's own buttons are at least 56 pixels each way, at three sizes of window. Each text with a digit in it is measured by its box, since a test can't read a font's size.
 - Reloading, two tabs, a tab that's out of date, a full or damaged store and the warning of each, and opening with no signal.
-- That a glove's second bounce doesn't press whatever has just appeared. Taps are ignored for 350 ms after a valve is pressed, or the keypad or a question comes or goes.
+- That a glove's second bounce doesn't press whatever has just appeared. Taps are ignored for 350 ms after a valve is pressed, or the keypad, a question or that notice comes or goes.
 
 No test covers keeping the screen on, or downloading the report when the clipboard refuses it.
 
 ## Stet's parts
 
-It uses the starter's look, icons, dialog, tabs, toasts and relative_time, and extra/data_table for the report's valve log. It leaves these:
+It uses the starter's look, icons, dialog, tabs, toasts and relative_time, and extra/data_table for the report's ranking and valve log. It leaves these:
 
-- **extra/data_table for the ranking and the readings.** Their order is their meaning, and each row is a bar or one large button, so they're plain lists.
+- **extra/data_table for the Ranking and Readings screens.** Their order is their meaning, and each row is a bar or one large button, so they're plain lists.
 - **extra/undo.** A general Undo could take a shut valve out of the count. Each way back here names its valve and asks about it.
 - **extra/zoomable.** The map fits the screen, and pinching is hard in gloves.
 - **widgets/shortcuts.** The only keys are the keypad's own.
