@@ -12,8 +12,9 @@ To try it at a desk, tap **Practice run**. That hides a leak on a random street,
 
 1. Tap **Start the test**, and enter the inlet flow with every valve open.
 2. Shut a valve, tap it, and enter the new flow. The next one in from the far end has a ring round it.
-3. The banner says where to listen. **Ranking** shows the working, and sets the allowance. **Readings** charts the steps, and lets you correct any reading or take back the latest valve.
-4. Tap **Start reopening**, and then each valve as you open it. Finish the test, and copy its report, which is dated by its first valve.
+3. The banner says where to listen. **Ranking** shows the working, and sets the allowance. **Readings** charts the steps, and lets you correct any reading or return flow, or take back the latest valve.
+4. Tap **Start reopening**, and then each valve as you open it. Enter the flow that comes back, which checks the drop, or tap **Skip**.
+5. Finish the test, and copy its report, which is dated by its first valve.
 
 Everything is saved on the phone as you go. If the phone can't save, a warning stays beside the count until a save works, and the browser asks before a reload, which would lose what wasn't saved. While a valve is shut, the page asks the browser to keep the screen on.
 
@@ -27,19 +28,32 @@ Everything is saved on the phone as you go. If the phone can't save, a warning s
 - Once there's a starting flow, any valve that she has shut is counted. If she taps one out of turn, or after the finish, the page first asks whether it's shut.
 - Before there's a starting flow, no valve is counted. If she taps one, a notice tells her to open it again, and stays until she dismisses it.
 
+## On the way back
+
+- Each reading may have one *return flow*, from 0 to 999.99. The starting flow's is the *closing flow*. Return flows aren't readings: they're never flagged as rises, and stay out of the chart and the balance.
+- One is due while the test is unfinished, some valve is marked reopened, the shut valves are exactly its reading's, and that reading has none yet. If reopening a valve makes one due, the keypad opens. After a skip, **Enter flow** brings the keypad back for as long as it's due.
+- Marking a valve still shut discards every return flow that was taken without that valve in the count, even one from before the valve was first shut. Shutting a new valve discards only the closing flow. Either question says how many would go.
+- A row's *return loss* is the return flow of the reading before its step, less that of the reading after, less its homes' allowance. The latest reading stands in for its own return flow if it has none. If either is missing, or the row is still on supply, there's no return loss.
+- A row is *doubtful* if its loss is at least 100 L/h and its return loss is under 100. A dry valve has no row, so it's never doubtful.
+- Ranking and the report give each row's return loss, and mark the doubtful rows. The report also gives every return flow, and the closing flow or that none was taken.
+- A test that was saved before there were return flows opens with none.
+
 ## What the banner says
 
 The least loss that's worth a walk is 100 L/h, so a leak under 100 L/h shows only in the ranking.
 
-*The rest* is the row of several stretches that are still on supply. *The street* is the highest other row of the ranking that loses at least 100 L/h. Either may be missing. Once a valve has its reading, the banner gives the first of these that applies:
+*The rest* is the row of several stretches that are still on supply. *The street* is the highest other row of the ranking that loses at least 100 L/h and isn't doubtful. Either may be missing. Once a valve has its reading, the banner gives the first of these that applies:
 
 1. **A drop isn't explained**, if the largest fall at a dry valve is at least 100 L/h, and is more than each row's loss. It names that valve, or on a tie the one that was shut first.
 2. **The worst is still ahead**, if the rest loses at least 100 L/h, and there's no street, or the rest ranks above it, or the rest loses more L/h than it. Any street is named after "So far". Once the readings have ended, the headline is **The worst wasn't reached**.
-3. **Listen on** the street, if there is one.
-4. **No clear leak**, if any row has a loss or the flow fell at a dry valve.
-5. **No sign of a leak**.
+3. **Listen on** the street, if there is one. If it has a return loss, the detail gives that after "Confirmed".
+4. **A drop didn't come back**, if any row is doubtful. It's about the highest such row.
+5. **No clear leak**, if any row has a loss or the flow fell at a dry valve.
+6. **No sign of a leak**.
 
-The map and the chart mark a street only while she's told to listen on it. The report and the list of earlier tests follow the same rule, whenever the test was saved. The report also gives each row of the ranking, with its loss in L/h and per km.
+Its warnings come in this order: of a rise, of a flow that moved at a dry valve, of the valves whose rows are doubtful, and of a closing flow that's 200 L/h or more from the start. However long the banner, all eight valves stay in sight at 360 by 640, and she can still read all of it.
+
+The map, the chart and Ranking mark a street only while she's told to listen on it. The report and the list of earlier tests follow the same rule, whenever the test was saved. The report also gives each row of the ranking, with its loss in L/h and per km.
 
 ## Limits
 
