@@ -36,3 +36,17 @@ pub fn whole_night() -> Tally {
     (1, 4.10), (2, 3.30), (3, 3.15), (4, 2.95), (5, 2.85), (6, 2.60), (7, 2.37), (8, 0.05),
   ])
 }
+
+// Quarry Close loses 1,409 L/h, and Larkfield 175.
+pub fn short_night() -> Tally { stepped(2.69, [(1, 2.45), (2, 1.00)]) }
+
+// Reopens a valve for each flow, from the last that was shut. A flow of none is skipped.
+pub fn walked_back(take night: Tally, flows: [Reading?]) -> Tally {
+  for flow in flows {
+    valve = night.shut_valves().last() else break
+    expect night.reopen(valve, two_am())
+    if flow is some(taken) { expect night.record_return(night.shut_valves().size, taken) }
+  }
+
+  night
+}

@@ -15,6 +15,8 @@ pub type Change =
   | set_practice(leak: Stretch?)
   | record(index: Size, reading: Reading)
   | correct(index: Size, reading: Reading)
+  | record_return(index: Size, flow: Reading)
+  | correct_return(index: Size, flow: Reading)
   | set_allowance(Allowance)
   | shut(Valve)
   | take_back(Valve)
@@ -104,6 +106,39 @@ pub fn Notebook.apply(edit self, change: Change, shown: Notebook, now: Moment) -
     }
   }
 
+  // A return flow that's due, or a correction of one, is kept as she gave it and changes nothing else.
+  claim match change {
+    :record_return(index, _) => result == old (shown == self and tally.is_return_due(@current, index))
+    :correct_return(index, _) => result == old (shown == self and @current.return_flows.has(index))
+    else => true
+  }
+
+  claim if result and change is :record_return(index, flow) | :correct_return(index, flow) {
+    tally.is_with_return(@current, old @current, index, flow)
+  }
+
+  // A return flow joins only the reading that had the same valves shut, and those never change.
+  claim every index, _ in @current.return_flows {
+    every valve: Valve {
+      tally.was_shut_for(@current, index, valve) == if (old @current).return_flows.has(index) {
+        tally.was_shut_for(old @current, index, valve)
+      } else {
+        is_shut(@current, valve)
+      }
+    }
+  }
+
+  // It stays until she corrects it, a valve that joins the count discards it, or its test is put away.
+  claim every index, flow in old @current.return_flows {
+    @current.return_flows.get(index) == flow or match change {
+      :correct_return(corrected, _) => index == corrected
+      :mark_still_shut(valve) => not tally.was_shut_for(old @current, index, valve)
+      :shut(_) => index == 0
+      :turn_page => old @current.is_finished()
+      else => false
+    }
+  }
+
   if shown != self and change is not :shut(_) | :mark_still_shut(_) { return false }
   match change {
     :set_practice(leak) => {
@@ -112,6 +147,8 @@ pub fn Notebook.apply(edit self, change: Change, shown: Notebook, now: Moment) -
     }
     :record(index, reading) => index == @current.readings.size and @current.record(reading)
     :correct(index, reading) => @current.correct(index, reading)
+    :record_return(index, flow) => @current.record_return(index, flow)
+    :correct_return(index, flow) => @current.correct_return(index, flow)
     :set_allowance(allowance) => {
       @current.set_allowance(allowance)
       true

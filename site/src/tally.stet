@@ -23,6 +23,8 @@ pub type Tally {
   pub readonly closures: List<Closure> = [],
   pub readonly finished_at: Moment? = none,
   pub readonly allowance: Allowance = 1.7,
+  // What the meter showed on the way back, by the index of the reading with the same valves shut.
+  pub readonly return_flows: Map<Size, Reading> = Map(),
 }
   // The starting flow comes before any valve, and every other reading follows one.
   claim @closures.size == 0 or @readings.size > 0
@@ -35,6 +37,10 @@ pub type Tally {
   // A finished test has left no valve shut.
   claim if @finished_at is not none {
     every closure in @closures { closure.reopened_at is not none }
+  }
+  // A return flow has a reading, and the valve that was shut next has been reopened.
+  claim every index, _ in @return_flows {
+    index < @readings.size and index < @closures.size and @closures[index].reopened_at is not none
   }
 
 pub Tally is Json
@@ -71,6 +77,39 @@ pub spec fn is_shut(tally: Tally, valve: Valve) -> Bool {
   any closure in tally.closures { closure.valve == valve and closure.reopened_at is none }
 }
 
+// Whether a valve was shut when the reading with this index was taken.
+pub spec fn was_shut_for(tally: Tally, index: Size, valve: Valve) -> Bool {
+  any step, closure in tally.closures { step < index and closure.valve == valve }
+}
+
+pub fn Tally.closing_flow(self) -> Reading? { @return_flows.get(0) }
+
+// Returns the index of the reading whose return flow is due.
+pub fn Tally.due_return(self) -> Size? {
+  claim every index: Size { (result == index) == is_return_due(self, index) }
+
+  index = try @closures.find_where(closure => not closure.is_shut())
+  if @is_finished() or @closures[index..].any(closure => closure.is_shut()) { return none }
+  if index < @readings.size and not @return_flows.has(index) { index } else { none }
+}
+
+pub spec fn is_return_due(tally: Tally, index: Size) -> Bool {
+  index < tally.readings.size
+    and tally.finished_at is none
+    and (any closure in tally.closures { closure.reopened_at is not none })
+    and (every valve: Valve { is_shut(tally, valve) == was_shut_for(tally, index, valve) })
+    and not tally.return_flows.has(index)
+}
+
+// The return flows that stay if a valve joins the count. One that's new to the test costs only the
+// closing flow, whose index is 0.
+pub fn Tally.returns_kept_with(self, valve: Valve) -> Map<Size, Reading> {
+  last_to_go = @step_of(valve) else 0
+  var kept = @return_flows
+  kept.retain((index, _) => index > last_to_go)
+  kept
+}
+
 // The same steps in the same order, but for when one valve was reopened.
 spec fn with_reopening(closures: [Closure], valve: Valve, reopened_at: Moment?) -> [Closure] {
   closures.map(closure => if closure.valve == valve {
@@ -101,7 +140,14 @@ pub fn Tally.shut(edit self, valve: Valve, now: Moment) -> Bool {
 
   claim @readings == old @readings and @allowance == old @allowance
 
+  // Only the closing flow is discarded.
+  claim every index: Size {
+    @return_flows.get(index)
+      == if result and index == 0 { none } else { (old @return_flows).get(index) }
+  }
+
   if not @is_started() or @step_of(valve) is not none { return false }
+  @return_flows = @returns_kept_with(valve)
   @finished_at = none
   @closures.push(Closure { valve, shut_at: now })
   true
@@ -133,6 +179,36 @@ pub fn Tally.correct(edit self, index: Size, reading: Reading) -> Bool {
   if index >= @readings.size { return false }
   @readings[index] = reading
   true
+}
+
+pub fn Tally.record_return(edit self, index: Size, flow: Reading) -> Bool {
+  claim result == old is_return_due(self, index)
+  claim if result { is_with_return(self, old self, index, flow) } else { identical(self, old self) }
+
+  if @due_return() != index { return false }
+  @return_flows[index] = flow
+  true
+}
+
+pub fn Tally.correct_return(edit self, index: Size, flow: Reading) -> Bool {
+  claim result == old @return_flows.has(index)
+  claim if result { is_with_return(self, old self, index, flow) } else { identical(self, old self) }
+
+  if not @return_flows.has(index) { return false }
+  @return_flows[index] = flow
+  true
+}
+
+// Whether the only difference between two tallies is that the first has this return flow.
+pub spec fn is_with_return(changed: Tally, tally: Tally, index: Size, flow: Reading) -> Bool {
+  changed.readings == tally.readings
+    and changed.closures == tally.closures
+    and changed.finished_at == tally.finished_at
+    and changed.allowance == tally.allowance
+    and changed.return_flows.get(index) == flow
+    and every other: Size {
+      other == index or changed.return_flows.get(other) == tally.return_flows.get(other)
+    }
 }
 
 // Forgets the latest step and its reading, for a valve that was tapped by mistake.
@@ -189,8 +265,19 @@ pub fn Tally.mark_still_shut(edit self, valve: Valve) -> Bool {
   claim if result { @closures == with_reopening(old @closures, valve, none) }
   claim @readings == old @readings and @allowance == old @allowance
 
+  // A return flow is discarded exactly if it was taken without this valve in the count.
+  claim every index: Size {
+    @return_flows.get(index)
+      == if result and not was_shut_for(old self, index, valve) {
+        none
+      } else {
+        (old @return_flows).get(index)
+      }
+  }
+
   step = @step_of(valve) else return false
   if @closures[step].is_shut() { return false }
+  @return_flows = @returns_kept_with(valve)
   @finished_at = none
   @closures[step].reopened_at = none
   true
