@@ -73,8 +73,8 @@ view Page() {
     <main class.with-map={@has_room_for_map} class.under-way={state.stage != :unstarted}>
       <div class="map-frame"><DistrictMap night={state.night} on.press={press_on_map(value)}/></div>
       <div class="screen work" tabindex="-1">
-        if state.keypad is some(index) {
-          <Keypad key={index} index={index}/>
+        if state.keypad is some(entry) {
+          <Keypad key={entry} entry={entry}/>
         } else if state.stage != :unstarted {
           <Screens/>
         } else {

@@ -3,9 +3,10 @@ import test_tabs { BrowserTab, css, open_tab, wait }
 import ./advice
 import ./district { Valve }
 import ./driving {
-  enter, key_in, open_with, reopen_and_finish, shown, shut_count, step, tap, tap_valve,
+  enter, key_in, open_short_night, open_with, reopen_and_finish, shown, shut_count, step, tap,
+  tap_valve,
 }
-import ./examples { finished, stepped, two_am }
+import ./examples { finished, short_night, stepped, two_am, walked_back }
 import ./notebook { Notebook }
 import ./tally { Reading, Tally }
 
@@ -143,6 +144,31 @@ test "a stale tab's start doesn't offer to replace the starting flow of a test t
   save_unheard(tab, stepped(9.20, [(5, 9.10)]))
   tap(tab, each("Practice run", "Start the test"))
   expect not tab.is_visible("Save reading") and tab.is_visible(overtaken)
+}
+
+test "two tabs can't both enter the same return flow" {
+  first = open_short_night()
+  tap_valve(first, 2)
+  key_in(first, "3")
+  second = open_tab("/")
+  tap(second, "Enter flow")
+  enter(second, "2.43")
+  expect not first.is_visible("Save reading") and not first.is_visible("Enter flow")
+}
+
+test "a stale tab's return flow is refused, even if the other test has one due" {
+  tab = open_short_night()
+  tap_valve(tab, 2)
+  save_unheard(tab, walked_back(stepped(9.20, [(5, 9.10), (7, 8.00)]), [none]))
+  enter(tab, "2.43")
+  expect tab.is_visible(overtaken) and tab.is_visible("Enter flow")
+}
+
+test "a stale tab whose reopening is refused asks for no return flow" {
+  tab = open_short_night()
+  save_unheard(tab, walked_back(short_night(), [none]))
+  tap_valve(tab, 1)
+  expect shut_count(tab) == "1" and tab.is_visible(overtaken) and not tab.is_visible("Skip")
 }
 
 const unsaved = "This phone can't save. Write down the shut valves."

@@ -42,7 +42,8 @@ test "at any stage, taps are ignored for a moment after a valve is pressed" {
   enter(tab, "4.2")
 
   targets: List<Text> = [
-    css("#valve-1"), "Close the keypad", "Start reopening", css("#valve-1"), "Finish the test",
+    css("#valve-1"), "Close the keypad", "Start reopening", css("#valve-1"), "Skip",
+    "Finish the test",
   ]
   for target in targets {
     tap(tab, target)

@@ -41,8 +41,30 @@ pub fn open_whole_night() -> BrowserTab {
   open_with(["4.2", "4.1", "3.3", "3.15", "2.95", "2.85", "2.6", "2.37", "0.05"])
 }
 
+// These are the readings of `examples.short_night`.
+pub fn open_short_night() -> BrowserTab {
+  tab = open_with(["2.69", "2.45", "1"])
+  tap(tab, "Start reopening")
+  tab
+}
+
+// Both drops come back.
+pub fn finish_short_night() -> BrowserTab {
+  tab = open_short_night()
+  step(tab, 2, "2.43")
+  step(tab, 1, "2.68")
+  tab.reload()
+  tap(tab, "Finish the test")
+  tab
+}
+
+pub fn reopen_and_skip(tab: BrowserTab, valve: Int) {
+  tap_valve(tab, valve)
+  tap(tab, "Skip")
+}
+
 pub fn reopen_and_finish(tab: BrowserTab, valves: [Int]) {
   tap(tab, "Start reopening")
-  for valve in valves { tap_valve(tab, valve) }
+  for valve in valves { reopen_and_skip(tab, valve) }
   tap(tab, "Finish the test")
 }

@@ -1,19 +1,18 @@
 import icons { Icon }
 import ./practice
-import ./state
+import ./state { Entry }
 import ./tally { Reading }
 import ./typing
 import ./words
 
 const keys: List<Text> = ["1", "2", "3", "4", "5", "6", "7", "8", "9", ".", "0"]
 
-// Takes the reading with this index, which is either the next one or one to correct.
-pub view Keypad(index: Size) {
+// Takes a reading or a return flow, which is either due or one to correct.
+pub view Keypad(entry: Entry) {
   var typed = ""
   live reading = typing.reading_of(@typed)
-  live is_new = index == state.night.readings.size
 
-  fn save() { state.save_reading(index, @reading else return) }
+  fn save() { state.save_entry(entry, @reading else return) }
 
   fn press_key(event: KeyEvent) {
     if event.ctrl or event.alt or event.meta { return }
@@ -27,14 +26,22 @@ pub view Keypad(index: Size) {
   <section class="screen" aria-label="Keypad" on.keydown={press_key(event)}>
     <div class="heading">
       <div>
-        <h2>{words.reading_name(state.night, index)}</h2>
-        <p class="quiet"><Context index={index}/></p>
+        match entry {
+          :reading(index) => {
+            <h2>{words.reading_name(state.night, index)}</h2>
+            <p class="quiet"><Context index={index}/></p>
+          }
+          :return_flow(index) => {
+            <h2>{words.return_name(index)}</h2>
+            <p class="quiet"><ReturnContext index={index}/></p>
+          }
+        }
       </div>
       <button class="big square" aria-label="Close the keypad" on.click={state.close_keypad()}>
         <Icon name={icons.x}/>
       </button>
     </div>
-    <Radio index={index}/>
+    <Radio entry={entry}/>
     <div
       class="meter"
       role="group"
@@ -47,7 +54,9 @@ pub view Keypad(index: Size) {
         if @typed.is_empty() { "–.––" } else { {@typed} }
       </output>
       <span class="quiet">"m³/h"</span>
-      if @reading is some(reading) { <Preview index={index} reading={reading}/> }
+      if entry is :reading(index) and @reading is some(reading) {
+        <Preview index={index} reading={reading}/>
+      }
     </div>
     <div class="keys">
       for key in keys {
@@ -60,8 +69,12 @@ pub view Keypad(index: Size) {
       </button>
     </div>
     <div class="actions">
-      if @is_new and state.night.closures.last() is some(latest) {
+      if entry == :reading(state.night.readings.size)
+          and state.night.closures.last() is some(latest) {
         <button class="big" on.click={state.ask_to_take_back(latest.valve)}>"Wrong valve"</button>
+      }
+      if entry is :return_flow(index) and state.night.due_return() == index {
+        <button class="big" on.click={state.close_keypad()}>"Skip"</button>
       }
       <button class="big primary" disabled={@reading is none} on.click={save()}>
         "Save reading"
@@ -80,9 +93,17 @@ view Context(index: Size) {
   }
 }
 
+view ReturnContext(index: Size) {
+  if state.night.readings.get(index) is some(reading) { "It was {reading} m³/h on the way out" }
+}
+
 // In a practice, this stands in for the colleague at the meter.
-view Radio(index: Size) {
+view Radio(entry: Entry) {
   leak = state.practice_leak else return
+  index = match entry {
+    :reading(at) | :return_flow(at) => at
+  }
+
   shut = state.night.closures.map(closure => closure.valve)
 
   <p class="radio">

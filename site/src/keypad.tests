@@ -1,5 +1,7 @@
-import test_tabs { css }
-import ./driving { enter, key_in, open_with, shown, shut_count, tap, tap_valve }
+import test_tabs { css, open_tab }
+import ./driving {
+  enter, key_in, open_short_night, open_with, shown, shut_count, step, tap, tap_valve,
+}
 
 with test_tabs
 
@@ -62,4 +64,66 @@ test "every key types itself, unless it's part of a shortcut" {
     expect shown(tab, ".meter output") == ["4{key}"]
     tab.press("backspace")
   }
+}
+
+const heading = ".heading :is(h2, p)"
+
+test "reopening a valve lowers the count at once, and asks for the flow that's due" {
+  tab = open_short_night()
+  tap_valve(tab, 2)
+  expect shut_count(tab) == "1"
+  expect shown(tab, heading) == ["Return flow", "It was 2.45 m³/h on the way out"]
+  expect shown(tab, ".actions button") == ["Skip", "Save reading"]
+  key_in(tab, "9")
+  expect shown(tab, ".preview").is_empty()
+  tap(tab, "Save reading")
+  tap_valve(tab, 1)
+  expect shut_count(tab) == "0"
+  expect shown(tab, heading) == ["Closing flow", "It was 2.69 m³/h on the way out"]
+}
+
+test "no flow is asked for unless a reading had those valves shut, and a skipped one stays due" {
+  tab = open_with(["2.69", "2.45", "1", "0.88"])
+  tap(tab, "Start reopening")
+  tap_valve(tab, 2)
+  expect shown(tab, ".actions button") == ["Reopen 2 to finish"]
+  tap_valve(tab, 3)
+  expect tab.is_visible("It was 2.45 m³/h on the way out")
+  tap(tab, "Skip")
+  tab.reload()
+  tap(tab, "Enter flow")
+  enter(tab, "2.44")
+  expect shown(tab, ".actions button") == ["Reopen 1 to finish"]
+}
+
+test "a test that was saved before there were return flows offers the one that's due" {
+  saved = `{"current":{"readings":[2.69,2.45,1.00],"closures":[`
+    + `{"valve":1,"shut_at":"2027-01-08T02:00:00.000Z"},`
+    + `{"valve":2,"shut_at":"2027-01-08T02:05:00.000Z","reopened_at":"2027-01-08T02:10:00.000Z"}`
+    + `],"allowance":1.7},"earlier":[]}`
+  tab = open_tab("/")
+  tab.store(:unsent, "step-test", saved)
+  tab.reload()
+  expect shut_count(tab) == "1"
+  tap(tab, "Enter flow")
+  expect tab.is_visible("It was 2.45 m³/h on the way out")
+}
+
+test "the keypad doesn't go on asking for a return flow once the map has changed the count" {
+  (valve, answer) = each(("2", "Still shut"), ("5", "It's shut"))
+  tab = open_short_night()
+  tap_valve(tab, 2)
+  tap(tab, css(".marker", text: valve))
+  tap(tab, answer)
+  expect tab.is_visible("Reopen 2 to finish")
+  expect not tab.is_visible("Save reading") and not tab.is_visible("Enter flow")
+}
+
+test "what was typed for one return flow isn't carried over to the next" {
+  tab = open_short_night()
+  tap_valve(tab, 2)
+  key_in(tab, "2.43")
+  tap(tab, css(".marker", text: "1"))
+  tap(tab, "It's open")
+  expect tab.is_visible("Closing flow") and tab.is_disabled("Save reading")
 }

@@ -67,7 +67,7 @@ test "on every screen, the count is in sight and largest, and the buttons suit a
   valve = css("#valve-6")
   targets: List<Text> = [
     "Save reading", "Ranking", "Raise the allowance", "Readings", "Valves", valve, "It's open",
-    "Finish the test", "See the report", "Close", "New test",
+    "Skip", "Finish the test", "See the report", "Close", "New test",
   ]
   for target in targets {
     tap(tab, target)

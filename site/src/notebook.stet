@@ -106,9 +106,11 @@ pub fn Notebook.apply(edit self, change: Change, shown: Notebook, now: Moment) -
     }
   }
 
-  // A return flow that's due, or a correction of one, is kept as she gave it and changes nothing else.
+  // A return flow that's due, or a correction of one, is kept as she gave it and changes nothing
+  // else.
   claim match change {
-    :record_return(index, _) => result == old (shown == self and tally.is_return_due(@current, index))
+    :record_return(index, _) =>
+      result == old (shown == self and tally.is_return_due(@current, index))
     :correct_return(index, _) => result == old (shown == self and @current.return_flows.has(index))
     else => true
   }
@@ -120,15 +122,17 @@ pub fn Notebook.apply(edit self, change: Change, shown: Notebook, now: Moment) -
   // A return flow joins only the reading that had the same valves shut, and those never change.
   claim every index, _ in @current.return_flows {
     every valve: Valve {
-      tally.was_shut_for(@current, index, valve) == if (old @current).return_flows.has(index) {
-        tally.was_shut_for(old @current, index, valve)
-      } else {
-        is_shut(@current, valve)
-      }
+      tally.was_shut_for(@current, index, valve)
+        == if (old @current).return_flows.has(index) {
+          tally.was_shut_for(old @current, index, valve)
+        } else {
+          is_shut(@current, valve)
+        }
     }
   }
 
-  // It stays until she corrects it, a valve that joins the count discards it, or its test is put away.
+  // It stays until she corrects it, a valve that joins the count discards it, or its test is put
+  // away.
   claim every index, flow in old @current.return_flows {
     @current.return_flows.get(index) == flow or match change {
       :correct_return(corrected, _) => index == corrected

@@ -1,5 +1,5 @@
 import test_tabs { css }
-import ./driving { open_whole_night, open_with, shown, step, tap, tap_valve }
+import ./driving { open_whole_night, open_with, reopen_and_skip, shown, step, tap }
 
 with test_tabs
 
@@ -25,7 +25,7 @@ test "she isn't sent to listen while the mains that are still on lose more" {
   expect shown(tab, verdict)
     == ["The worst is still ahead", "3,145 L/h is lost in the 8 stretches not cut off."]
   tap(tab, "Start reopening")
-  tap_valve(tab, 1)
+  reopen_and_skip(tab, 1)
   expect shown(tab, verdict)[0] == "The worst wasn't reached"
 }
 

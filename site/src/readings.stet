@@ -36,7 +36,7 @@ view Balance() {
 view Row(index: Size, reading: Reading) {
   score: scores.Score? = if index > 0 { scores.score_at(state.night, index - 1) } else { none }
 
-  <button class="big reading" id="reading-{index}" on.click={state.open_keypad(index)}>
+  <button class="big reading" id="reading-{index}" on.click={state.open_keypad(:reading(index))}>
     <span>{words.reading_name(state.night, index)}</span>
     <strong>"{reading}"</strong>
     if score is some(drop) {

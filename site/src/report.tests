@@ -1,7 +1,7 @@
 import json
 import test_tabs { BrowserTab, css, open_tab, wait }
 import ./district { Valve }
-import ./driving { enter, open_with, reopen_and_finish, shown, step, tap, tap_valve }
+import ./driving { enter, open_with, reopen_and_finish, reopen_and_skip, shown, step, tap }
 import ./examples { finished, stepped, two_am }
 import ./notebook { Notebook }
 import ./tally { Reading }
@@ -86,7 +86,7 @@ test "a test that shut no valve has an empty valve log, and isn't kept" {
 test "a test that's only finished at the next shift keeps the date of its own night" {
   tab = open_with(["2", "1"])
   tap(tab, "Start reopening")
-  tap_valve(tab, 1)
+  reopen_and_skip(tab, 1)
   wait(168h)
   tap(tab, "Finish the test")
   tap(tab, "See the report")

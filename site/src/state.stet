@@ -28,8 +28,9 @@ pub live suggested_valve = next_valve(@night, @stage)
 
 var chose_to_reopen = false
 
-// The index of the reading that the keypad is open for.
-pub var keypad: Size? = none
+// What the keypad is open for. Both cases hold the index of a reading.
+pub type Entry = reading(Size) | return_flow(Size)
+pub var keypad: Entry? = none
 
 // The test whose report is open.
 pub var reported: Tally? = none
@@ -45,8 +46,8 @@ pub action settle() {
   await sleep(350ms)
 }
 
-pub fn open_keypad(index: Size) {
-  @keypad = index
+pub fn open_keypad(entry: Entry) {
+  @keypad = entry
   settle()
 }
 
@@ -104,14 +105,14 @@ action start(leak: Stretch?) {
     if not await ask("Is every valve open?", detail, "All open", "Not checked") { return }
   }
 
-  if save(:set_practice(leak)) { open_keypad(0) }
+  if save(:set_practice(leak)) { open_keypad(:reading(0)) }
 }
 
-pub fn save_reading(index: Size, reading: Reading) {
-  if index < @night.readings.size {
-    _ = save(:correct(index, reading))
-  } else {
-    _ = save(:record(index, reading))
+pub fn save_entry(entry: Entry, flow: Reading) {
+  match entry {
+    :reading(index) if index < @night.readings.size => _ = save(:correct(index, flow))
+    :reading(index) => _ = save(:record(index, flow))
+    :return_flow(index) => _ = save(:record_return(index, flow))
   }
 
   close_keypad()
@@ -143,12 +144,15 @@ fn refuse(valve: Valve, reason: Str) {
 
 fn shut(valve: Valve) {
   if not save(:shut(valve)) { return }
-  if @stage is :waiting(_) { open_keypad(@night.readings.size) } else { close_keypad() }
+  if @stage is :waiting(_) { open_keypad(:reading(@night.readings.size)) } else { close_keypad() }
 }
 
 fn reopen(valve: Valve) {
-  _ = save(:reopen(valve))
-  close_keypad()
+  if save(:reopen(valve)) and @night.due_return() is some(index) {
+    open_keypad(:return_flow(index))
+  } else {
+    close_keypad()
+  }
 }
 
 pub fn choose_to_reopen(is_chosen: Bool) {
@@ -171,17 +175,26 @@ fn ask(question: Str, detail: Str, yes: Str, no: Str) -> Bool {
   answer
 }
 
+fn warning_of_discards(valve: Valve) -> Text {
+  going = @night.return_flows.size - @night.returns_kept_with(valve).size
+  if going == 0 {
+    ""
+  } else {
+    " That discards {going.with_noun("return flow", "return flows")}."
+  }
+}
+
 action ask_if_shut(valve: Valve, why_ask: Text) {
   skip if running
 
-  detail = "{why_ask} If valve {valve} is shut, it joins the count."
+  detail = "{why_ask} If valve {valve} is shut, it joins the count.{warning_of_discards(valve)}"
   if await ask("Have you shut valve {valve}?", detail, "It's shut", "It's open") { shut(valve) }
 }
 
 pub action ask_if_reopened(valve: Valve) {
   skip if running
 
-  detail = "Once a valve is reopened, this test takes no more readings."
+  detail = "Once a valve is reopened, no more drops are scored."
   if await ask("Have you reopened valve {valve}?", detail, "It's open", "Still shut") {
     reopen(valve)
   }
@@ -191,8 +204,12 @@ action ask_if_still_shut(valve: Valve) {
   skip if running
 
   detail = "It's marked as reopened. If that was a slip, it goes back in the count."
+    + warning_of_discards(valve)
   if await ask("Is valve {valve} still shut?", detail, "Still shut", "It's open") {
     if save(:mark_still_shut(valve)) { choose_to_reopen(true) }
+
+    // A wide window has the map beside the keypad, whose return flow may no longer apply.
+    if @keypad is some(:return_flow(_)) { close_keypad() }
   }
 }
 

@@ -58,7 +58,7 @@ view Actions() {
     :shutting => <StartReopening is_next={state.suggested_valve is none}/>
     :waiting(_) => {
       <StartReopening is_next={false}/>
-      <button class="big primary" on.click={state.open_keypad(state.night.readings.size)}>
+      <button class="big primary" on.click={state.open_keypad(:reading(state.night.readings.size))}>
         "Enter reading"
       </button>
     }
@@ -71,6 +71,9 @@ view Actions() {
     :reopening => {
       if state.night.is_stepping() {
         <button class="big" on.click={state.choose_to_reopen(false)}>"Keep testing"</button>
+      }
+      if state.night.due_return() is some(index) {
+        <button class="big" on.click={state.open_keypad(:return_flow(index))}>"Enter flow"</button>
       }
       <Finish/>
     }

@@ -1,5 +1,7 @@
 import test_tabs { css }
-import ./driving { enter, open_with, shown, shut_count, step, tap, tap_valve }
+import ./driving {
+  enter, finish_short_night, open_with, reopen_and_skip, shown, shut_count, step, tap, tap_valve,
+}
 
 with test_tabs
 
@@ -11,13 +13,13 @@ test "the test finishes only when every shut valve is marked reopened" {
   tap(tab, "Start reopening")
   expect shown(tab, suggested) == ["3"]
   expect tab.is_disabled("Reopen 3 to finish")
-  tap_valve(tab, 3)
+  reopen_and_skip(tab, 3)
   tap_valve(tab, 1)
   expect shown(tab, ".valve small")[..4] == ["reopened", "shut", "reopened", "open"]
   expect shut_count(tab) == "1" and tab.is_visible("24 homes without water")
   tab.reload()
   expect tab.is_disabled("Reopen 1 to finish")
-  tap_valve(tab, 2)
+  reopen_and_skip(tab, 2)
   tap(tab, "Finish the test")
   expect shut_count(tab) == "0" and tab.is_visible("Finished, with every valve open")
 }
@@ -25,7 +27,7 @@ test "the test finishes only when every shut valve is marked reopened" {
 test "a valve that was marked reopened by mistake goes back in the count, even after the finish" {
   tab = open_with(["4.2", "4.1"])
   tap(tab, "Start reopening")
-  tap_valve(tab, 1)
+  reopen_and_skip(tab, 1)
   tap(tab, "Finish the test")
   tap_valve(tab, 1)
   tap(tab, "It's open")
@@ -67,7 +69,7 @@ test "if a reading never comes, she can't go on, but can still reopen and finish
   expect tab.is_visible("Valve 1 still needs its reading. If valve 2 is shut, it joins the count.")
   tap(tab, "It's open")
   tap(tab, "Start reopening")
-  tap_valve(tab, 1)
+  reopen_and_skip(tab, 1)
   tap(tab, "Finish the test")
   expect tab.is_visible("Finished, with every valve open")
 }
@@ -157,10 +159,51 @@ test "the readings go on once the valves that were shut too soon are taken back"
 test "a valve that's shut during or after the reopening is counted, and changes no score" {
   tab = open_with(["4.2", "1"])
   tap(tab, "Start reopening")
-  tap_valve(tab, 1)
+  reopen_and_skip(tab, 1)
   if each(false, true) { tap(tab, "Finish the test") }
   tap_valve(tab, 7)
   tap(tab, "It's shut")
   expect tab.is_disabled("Reopen 1 to finish") and tab.is_visible("130 homes without water")
   expect shown(tab, ".verdict p") == ["Losing 3,135 L/h along 420 m of main."]
+}
+
+const slip = "It's marked as reopened. If that was a slip, it goes back in the count."
+
+test "she's warned of the return flows that a valve which is still shut discards" {
+  tab = finish_short_night()
+  tap_valve(tab, 1)
+  expect tab.is_visible("{slip} That discards 1 return flow.")
+  tap(tab, "Still shut")
+  expect shut_count(tab) == "1" and not tab.is_visible("Enter flow")
+  step(tab, 1, "2.68")
+  for answer in ["It's open", "Still shut"] {
+    tap_valve(tab, 2)
+    expect tab.is_visible("{slip} That discards 2 return flows.")
+    tap(tab, answer)
+  }
+
+  tap_valve(tab, 1)
+  expect tab.is_visible(slip)
+}
+
+test "a new valve discards only the closing flow, which is due again once it's reopened" {
+  tab = finish_short_night()
+  tap_valve(tab, 5)
+  expect tab.is_visible(
+    "This test has finished. If valve 5 is shut, it joins the count. That discards 1 return flow."
+  )
+  tap(tab, "It's shut")
+  expect shown(tab, ".actions button") == ["Reopen 1 to finish"]
+  tap_valve(tab, 5)
+  expect tab.is_visible("Closing flow")
+}
+
+test "reopening a valve that has no reading asks for the latest reading's return flow" {
+  tab = open_with(["2.69", "2.45"])
+  tap_valve(tab, 2)
+  tap(tab, "Close the keypad")
+  tap_valve(tab, 2)
+  expect tab.is_visible("Once a valve is reopened, no more drops are scored.")
+  tap(tab, "It's open")
+  expect tab.is_visible("It was 2.45 m³/h on the way out")
 }

@@ -8,6 +8,10 @@ pub fn reading_name(night: Tally, index: Size) -> Text {
   "After valve {closure.valve}"
 }
 
+pub fn return_name(index: Size) -> Str {
+  if index == 0 { "Closing flow" } else { "Return flow" }
+}
+
 pub fn change(drop: Flow) -> Text {
   if drop > 0 { "Down {drop}" } else if drop < 0 { "Rose {drop.abs()}" } else { "No change" }
 }
