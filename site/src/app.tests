@@ -164,6 +164,25 @@ test "a stale tab's return flow is refused, even if the other test has one due" 
   expect tab.is_visible(overtaken) and tab.is_visible("Enter flow")
 }
 
+test "a stale tab's correction doesn't overwrite another tab's return flow" {
+  tab = open_short_night()
+  step(tab, 2, "2.43")
+  tap(tab, "Readings")
+  tap(tab, css("#return-1"))
+  save_unheard(tab, walked_back(short_night(), [2.44]))
+  enter(tab, "2")
+  expect shown(tab, ".return-flow strong") == ["2.44"] and tab.is_visible(overtaken)
+}
+
+test "a stale tab's valve is counted, though that discards a closing flow which it hasn't seen" {
+  tab = open_short_night()
+  save_unheard(tab, walked_back(short_night(), [2.43, 2.68]))
+  tap_valve(tab, 5)
+  tap(tab, "It's shut")
+  tap(tab, "Readings")
+  expect shut_count(tab) == "1" and shown(tab, ".return-flow strong") == ["2.43"]
+}
+
 test "a stale tab whose reopening is refused asks for no return flow" {
   tab = open_short_night()
   save_unheard(tab, walked_back(short_night(), [none]))

@@ -94,7 +94,11 @@ view Context(index: Size) {
 }
 
 view ReturnContext(index: Size) {
-  if state.night.readings.get(index) is some(reading) { "It was {reading} m³/h on the way out" }
+  if state.night.return_flows.get(index) is some(recorded) {
+    "Correcting {recorded} m³/h"
+  } else if state.night.readings.get(index) is some(reading) {
+    "It was {reading} m³/h on the way out"
+  }
 }
 
 // In a practice, this stands in for the colleague at the meter.

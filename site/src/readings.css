@@ -24,3 +24,9 @@ button.reading {
 .reading small { color: var(--quiet); font-size: 0.9375rem; font-weight: 500; }
 .reading small.flagged { color: var(--risen); font-weight: 700; }
 .reading .flagged :global(svg) { width: 1rem; height: 1rem; }
+
+/* A return flow is joined to the foot of its reading. */
+button.reading:not(:last-child) { border-end-start-radius: 0; border-end-end-radius: 0; }
+button.big.return-flow { width: 100%; border-start-start-radius: 0; border-start-end-radius: 0; background: var(--surface); }
+.return-flow strong { margin-inline-start: auto; font-size: 1.5rem; }
+.return-flow :global(svg) { color: var(--quiet); }

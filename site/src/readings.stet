@@ -11,7 +11,7 @@ pub view Readings() {
     <h2>"Tap a reading to correct it"</h2>
     <ol>
       for index, reading in state.night.readings key index {
-        <li><Row index={index} reading={reading}/></li>
+        <li><Row index={index} reading={reading}/><ReturnFlow index={index}/></li>
       }
     </ol>
     if state.night.is_stepping() and state.night.closures.last() is some(latest) {
@@ -49,5 +49,19 @@ view Row(index: Size, reading: Reading) {
       <small>"Every valve open"</small>
       <small>"m³/h"</small>
     }
+  </button>
+}
+
+view ReturnFlow(index: Size) {
+  flow = state.night.return_flows.get(index) else return
+
+  <button
+    class="big return-flow"
+    id="return-{index}"
+    on.click={state.open_keypad(:return_flow(index))}
+  >
+    <Icon name={icons.corner_down_right}/>
+    <span>"{words.return_name(index)} "</span>
+    <strong>"{flow}"</strong>
   </button>
 }

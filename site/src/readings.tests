@@ -1,6 +1,7 @@
 import test_tabs { BrowserTab, css }
 import ./driving {
-  enter, key_in, open_whole_night, open_with, shown, shut_count, step, tap, tap_valve,
+  enter, finish_short_night, key_in, open_whole_night, open_with, shown, shut_count, step, tap,
+  tap_valve,
 }
 
 with test_tabs
@@ -87,4 +88,28 @@ test "a total of drops below zero has a minus sign" {
   tab = open_with(["4", "4.3"])
   tap(tab, "Readings")
   expect shown(tab, ".balance dd") == ["−0.30", "4.30", "4.00"]
+}
+
+test "a return flow is shown with its reading, and stays out of the chart and the balance" {
+  tab = finish_short_night()
+  expect tab.count(css(".flag, .verdict .risen")) == 0
+  tap(tab, "Readings")
+  expect shown(tab, "#reading-0 + .return-flow") == ["Closing flow 2.68"]
+  expect shown(tab, "#reading-1 + .return-flow") == ["Return flow 2.43"]
+  expect shown(tab, ".balance dd") == ["1.69", "1.00", "2.69"]
+  expect shown(tab, ".staircase text") == ["Start", "V1", "V2"]
+}
+
+test "a return flow can be corrected, and isn't flagged even if it's above its reading" {
+  tab = finish_short_night()
+  tap(tab, "Readings")
+  tap(tab, css("#return-1"))
+  expect shown(tab, ".heading :is(h2, p), .actions button")
+    == ["Return flow", "Correcting 2.43 m³/h", "Save reading"]
+  enter(tab, "999.99")
+  tab.reload()
+  expect tab.is_visible("Finished, with every valve open") and tab.count(css(".flag")) == 0
+  tap(tab, "Readings")
+  expect shown(tab, "li strong") == ["2.69", "2.68", "2.45", "999.99", "1.00"]
+  expect tab.count(css(".flagged, .rise")) == 0
 }

@@ -112,6 +112,7 @@ pub fn save_entry(entry: Entry, flow: Reading) {
   match entry {
     :reading(index) if index < @night.readings.size => _ = save(:correct(index, flow))
     :reading(index) => _ = save(:record(index, flow))
+    :return_flow(index) if @night.return_flows.has(index) => _ = save(:correct_return(index, flow))
     :return_flow(index) => _ = save(:record_return(index, flow))
   }
 
