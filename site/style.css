@@ -30,6 +30,8 @@ ol, ul { padding: 0; list-style: none; }
 h2 { font-size: 1.1875rem; line-height: 1.25; }
 .quiet { color: var(--quiet); }
 .flagged { display: flex; align-items: center; gap: 0.375rem; color: var(--risen); font-weight: 600; }
+.return-loss { font-size: 0.9375rem; }
+.doubtful { padding: 0.0625rem 0.375rem; border-radius: 0.25rem; background: var(--risen); color: var(--night); font-weight: 700; }
 
 button.big, .confirm-buttons button {
   min-height: var(--thumb);

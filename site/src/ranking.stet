@@ -2,6 +2,7 @@ import icons { Icon }
 import ./scores { Score }
 import ./state
 import ./tally { Allowance, HomeUse }
+import ./way_back
 import ./words { figure }
 
 pub view Ranking() {
@@ -33,6 +34,12 @@ view Row(rank: Int, score: Score, worst: Int) {
       "{figure(score.litres())} L/h, less {figure(score.home_use())} for {score.homes()} homes, "
       "over {figure(score.metres())} m"
     </p>
+    if way_back.return_loss(state.night, score) is some(loss) {
+      <p class="return-loss">
+        "Return loss {figure(loss)} L/h"
+        if way_back.is_doubtful(state.night, score) { " " <span class="doubtful">"Doubtful"</span> }
+      </p>
+    }
     if score.has_risen() {
       <p class="flagged"><Icon name={icons.flag}/>"The flow rose at this step"</p>
     }

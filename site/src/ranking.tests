@@ -1,5 +1,7 @@
 import test_tabs { css }
-import ./driving { open_whole_night, open_with, reopen_and_skip, shown, step, tap }
+import ./driving {
+  open_short_night, open_whole_night, open_with, reopen_and_skip, shown, step, tap, tap_valve,
+}
 
 with test_tabs
 
@@ -155,4 +157,28 @@ test "while the banner waits, the warning of a rise goes by the rest and not by 
     "1,689 L/h is lost in the 6 stretches not cut off. So far: Quarry Close, 209 L/h.",
     "This follows a rise, so it may be overstated.",
   ]
+}
+
+test "a doubtful row is marked, and keeps its place and its loss" {
+  tab = open_short_night()
+  step(tab, 2, "1.05")
+  step(tab, 1, "1.29")
+  tap(tab, "Ranking")
+  expect shown(tab, ".score :is(h3, strong, .return-loss)") == [
+    "Quarry Close", "7,828", "Return loss 9 L/h Doubtful",
+    "Larkfield", "417", "Return loss 175 L/h",
+    "7 stretches not cut off", "24",
+  ]
+}
+
+test "a row has no return loss if a flow beside it was never due" {
+  tab = open_with(["2.69", "2.45", "1", "0.88"])
+  tap(tab, "Start reopening")
+  tap_valve(tab, 2)
+  step(tab, 3, "2.44")
+  step(tab, 1, "2.70")
+  expect shown(tab, verdict) == ["Listen on Quarry Close", "Losing 1,409 L/h along 180 m of main."]
+  tap(tab, "Ranking")
+  expect shown(tab, ".score:has(.return-loss) h3, .return-loss")
+    == ["Larkfield", "Return loss 195 L/h"]
 }

@@ -1,0 +1,36 @@
+// Checks each drop against the flow that came back when its valve was reopened.
+import ./advice { least_loss }
+import ./scores { Score }
+import ./tally { Reading, Tally }
+
+// What a row lost on the way back, in litres an hour.
+pub fn return_loss(night: Tally, row: Score) -> Int? {
+  spec is_last_drop = row.step + 2 == night.readings.size
+  claim (result is not none)
+    == (row.valve is not none
+      and not row.stretches.is_empty()
+      and night.return_flows.has(row.step)
+      and (night.return_flows.has(row.step + 1) or is_last_drop))
+  claim if result is some(loss) and night.return_flows.get(row.step) is some(open) {
+    shut = night.return_flows.get(row.step + 1) else night.readings[row.step + 1]
+    loss + row.home_use() == (open.units - shut.units) * 10
+  }
+
+  if row.valve is none or row.stretches.is_empty() { return none }
+  earlier = try night.return_flows.get(row.step)
+  stand_in: Reading? = if row.step + 2 == night.readings.size {
+    night.readings.last()
+  } else {
+    none
+  }
+
+  later = night.return_flows.get(row.step + 1) else try stand_in
+  Score { ..row, flow: earlier - later }.loss()
+}
+
+pub fn is_doubtful(night: Tally, row: Score) -> Bool {
+  claim result == (row.loss() >= 100 and return_loss(night, row) is some(loss) and loss < 100)
+
+  back = return_loss(night, row) else return false
+  back < least_loss <= row.loss()
+}
