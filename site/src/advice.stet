@@ -2,6 +2,7 @@
 import ./district { Valve }
 import ./scores { Score }
 import ./tally { Tally }
+import ./way_back { is_doubtful }
 
 // The least loss that's worth a walk, in litres an hour.
 pub const least_loss = 100
@@ -14,6 +15,8 @@ pub type Advice =
   // The mains that are still on are worse, taken together, than the worst street so far.
   | not_cut_off(rest: Score, so_far: Score?)
   | listen(Score)
+  // A drop that was worth a walk didn't come back when its valve was reopened.
+  | doubtful(Score)
   | small_losses
   | no_loss
 
@@ -23,6 +26,12 @@ pub fn advise(night: Tally) -> Advice {
   claim (result is :unexplained(_)) == (is_scored and unexplained_fall(night) is not none)
   claim (result is :not_cut_off(_, _))
     == (is_scored and unexplained_fall(night) is none and is_the_rest_worse(night))
+  claim (result is :doubtful(_))
+    == (is_scored
+      and unexplained_fall(night) is none
+      and not is_the_rest_worse(night)
+      and worst_street(night) is none
+      and worst_doubtful(night) is not none)
   claim (result is :small_losses)
     == (is_scored and is_losing_water(night) and not is_worth_a_walk(night))
   claim (result is :no_loss) == (is_scored and not is_losing_water(night))
@@ -32,6 +41,7 @@ pub fn advise(night: Tally) -> Advice {
     :not_cut_off(rest, so_far) =>
       scores.all_scores(night).has(rest) and is_the_rest(rest) and worst_street(night) == so_far
     :listen(street) => worst_street(night) == street
+    :doubtful(row) => worst_doubtful(night) == row
     else => true
   }
 
@@ -58,6 +68,7 @@ pub fn advise(night: Tally) -> Advice {
   }
 
   if so_far is some(street) { return :listen(street) }
+  if worst_doubtful(night) is some(row) { return :doubtful(row) }
 
   // No row loses 100 L/h, so a fall of that much would have been unexplained.
   prove every score in scores.all_scores(night) { score.stretches.is_empty() or score.loss() < 100 }
@@ -91,14 +102,20 @@ fn unexplained_fall(night: Tally) -> Score? {
   if fall.litres() >= least_loss and outweighs_rows { fall } else { none }
 }
 
-// Returns the highest row that's worth a walk, leaving out the rest.
+// Returns the highest row that's worth a walk, leaving out the rest and any that are doubtful.
 fn worst_street(night: Tally) -> Score? {
   claim if result is some(street) {
-    scores.ranking(night).has(street) and not is_the_rest(street) and street.loss() >= 100
+    scores.ranking(night).has(street)
+      and not is_the_rest(street)
+      and street.loss() >= 100
+      and not is_doubtful(night, street)
   }
 
   claim every row in scores.all_scores(night) {
-    if not row.stretches.is_empty() and not is_the_rest(row) and row.loss() >= 100 {
+    if not row.stretches.is_empty()
+        and not is_the_rest(row)
+        and row.loss() >= 100
+        and not is_doubtful(night, row) {
       result is some(street) and not ranks_above(row, street)
     }
   }
@@ -110,7 +127,21 @@ fn worst_street(night: Tally) -> Score? {
     no_row_outranks_an_earlier_one(night, lower)
   }
 
-  ranked.first_where(row => not row.is_untested() and row.loss() >= least_loss)
+  ranked.first_where(
+    row => not row.is_untested() and row.loss() >= least_loss and not is_doubtful(night, row)
+  )
+}
+
+fn worst_doubtful(night: Tally) -> Score? {
+  claim if result is some(worst) {
+    scores.ranking(night).has(worst) and is_doubtful(night, worst)
+  }
+
+  claim every row in scores.all_scores(night) {
+    if is_doubtful(night, row) { result is some(worst) and not ranks_above(row, worst) }
+  }
+
+  scores.ranking(night).first_where(row => is_doubtful(night, row))
 }
 
 proof fn no_row_outranks_an_earlier_one(night: Tally, at: Size) {
@@ -150,13 +181,13 @@ pub spec fn is_worth_a_walk(night: Tally) -> Bool {
   any score in scores.all_scores(night) { score.loss() >= 100 }
 }
 
-// The harm is that she cuts off the only leak, and isn't sent to it.
+// The harm is that she cuts off the only leak, and isn't sent to it, though it isn't doubtful.
 pub proof fn a_lone_leak_is_found(night: Tally, step: Size) {
   require step + 1 < night.readings.size
 
   spec leak = scores.score_at(night, step)
 
-  require not leak.stretches.is_empty() and leak.loss() >= 100
+  require not leak.stretches.is_empty() and leak.loss() >= 100 and not is_doubtful(night, leak)
   require every other in scores.all_scores(night) {
     if other.stretches.is_empty() {
       other.litres() <= leak.loss()
@@ -183,6 +214,14 @@ pub proof fn no_walk_is_wasted(night: Tally) {
   claim if advise(night) is :listen(street) {
     street.loss() >= 100
       and every row in scores.ranking(night) { not is_the_rest(row) or row.loss() <= street.loss() }
+  }
+}
+
+// Another is that she spends the night listening for a tap that a customer turned off.
+pub proof fn no_doubtful_row_is_named(night: Tally) {
+  claim if advise(night) is :listen(street) | :not_cut_off(_, some(street)) {
+    not is_doubtful(night, street)
+      and if way_back.return_loss(night, street) is some(loss) { loss >= 100 }
   }
 }
 

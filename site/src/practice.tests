@@ -1,7 +1,9 @@
+import json
 import test_tabs { BrowserTab, open_tab }
 import ./advice
 import ./driving { enter, reopen_and_finish, shown, tap, tap_valve }
 import ./examples { stepped }
+import ./notebook { Notebook }
 import ./tally { Reading }
 
 test "wherever the leak is, she's sent there as soon as it's cut off, and never anywhere else" {
@@ -52,4 +54,32 @@ test "a real test that follows an abandoned practice is real" with test_tabs {
   tap(tab, "Close the keypad")
   tap(tab, "Start the test")
   expect shown(tab, ".radio").is_empty() and not tab.is_visible("Only a practice")
+}
+
+test "Sam calls the return flows too, which confirm the hidden leak" with test_tabs {
+  leak = district.stretch_behind(each(1..=8))
+  tab = open_tab("/")
+  tab.store(:unsent, "step-test", json.encode(Notebook {
+    current: stepped(meter(leak, []), []),
+    practice_leak: leak,
+  }))
+
+  tab.reload()
+  for valve in 1..=8 {
+    tap_valve(tab, valve)
+    enter_the_call(tab)
+  }
+
+  tap(tab, "Start reopening")
+  for valve in reverse 1..=8 {
+    tap_valve(tab, valve)
+    enter_the_call(tab)
+  }
+
+  banner = shown(tab, ".verdict :is(h2, p)")
+  loss = banner[1].split(' ').list()[1]
+  expect banner == [
+    "Listen on {leak.street}",
+    "Losing {loss} L/h along {leak.metres} m of main. Confirmed: {loss} L/h on the way back.",
+  ]
 }

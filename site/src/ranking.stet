@@ -1,4 +1,5 @@
 import icons { Icon }
+import ./advice
 import ./scores { Score }
 import ./state
 import ./tally { Allowance, HomeUse }
@@ -7,6 +8,7 @@ import ./words { figure }
 
 pub view Ranking() {
   live ranked = scores.ranking(state.night)
+  live given = advice.advise(state.night)
 
   <section class="screen">
     <div class="columns-key">
@@ -14,18 +16,23 @@ pub view Ranking() {
     </div>
     <ol>
       for at, score in @ranked {
-        <Row rank={at + 1} score={score} worst={@ranked[0].loss_per_km()}/>
+        <Row
+          rank={at + 1}
+          score={score}
+          worst={@ranked[0].loss_per_km()}
+          is_suspect={@given == :listen(score)}
+        />
       }
     </ol>
     <AllowanceStepper/>
   </section>
 }
 
-view Row(rank: Int, score: Score, worst: Int) {
+view Row(rank: Int, score: Score, worst: Int, is_suspect: Bool) {
   rate = score.loss_per_km()
   percent = if 0 < rate <= worst { rate * 100 / worst } else { 0 }
 
-  <li class="score" class.worst={rank == 1 and rate > 0} class.untested={score.is_untested()}>
+  <li class="score" class.worst={is_suspect} class.untested={score.is_untested()}>
     <span class="rank">"{rank}{ordinal_ending(rank)}"</span>
     <h3>{words.place(score)}</h3>
     <strong>{figure(rate)}</strong>

@@ -98,6 +98,7 @@ test "losses under 100 L/h show only in the ranking" {
   expect shown(tab, verdict) == no_clear_leak and shown(tab, ".map .suspect").is_empty()
   tap(tab, "Ranking")
   expect shown(tab, ".score h3, .score strong")[..2] == ["Quarry Close", "50"]
+  expect tab.count(css(".score.worst")) == 0
 }
 
 test "with no loss at all, there's no sign of a leak" {
@@ -127,6 +128,7 @@ test "the banner, the map and the chart pass over a first row that isn't worth t
   expect shown(tab, ".map .suspect text") == ["Larkfield"]
   tap(tab, "Ranking")
   expect shown(tab, ".score h3, .score strong")[..2] == ["Quarry Close", "494"]
+  expect shown(tab, ".score.worst h3") == ["Larkfield"]
   tap(tab, "Readings")
   expect shown(tab, ".staircase g:has(.worst) text") == ["V1"]
 }
@@ -141,6 +143,7 @@ test "the banner waits while the rest loses more than a street that ranks above 
   tap(tab, "Ranking")
   expect shown(tab, ".score h3, .score strong")
     == ["Larkfield", "417", "8 stretches not cut off", "401"]
+  expect tab.count(css(".score.worst")) == 0
   tap(tab, "Readings")
   expect tab.count(css(".staircase .worst")) == 0
   tap(tab, "Valves")

@@ -2,6 +2,7 @@
 import ./advice
 import ./scores { Score }
 import ./tally { Flow, Tally }
+import ./way_back
 
 pub fn reading_name(night: Tally, index: Size) -> Text {
   closure = night.closures.get(index - 1) else return "Starting flow"
@@ -47,6 +48,7 @@ pub fn verdict(night: Tally) -> Verdict {
     :unexplained(_) => result.headline == "A drop isn't explained"
     :not_cut_off(_, _) => result.headline is "The worst is still ahead" | "The worst wasn't reached"
     :listen(score) => result.headline == "Listen on {place(score)}"
+    :doubtful(_) => result.headline == "A drop didn't come back"
     :small_losses | :no_loss => true
   }
 
@@ -71,7 +73,16 @@ pub fn verdict(night: Tally) -> Verdict {
     }
     :listen(score) => Verdict {
       headline: "Listen on {place(score)}",
-      detail: "Losing {figure(score.loss())} L/h along {figure(score.metres())} m of main.",
+      detail: "Losing {figure(score.loss())} L/h along {figure(score.metres())} m of main."
+        + (way_back.return_loss(night, score).map(loss => " Confirmed: {figure(loss)} L/h on the way back.") else ""),
+    }
+    :doubtful(score) => {
+      back = way_back.return_loss(night, score) else panic("a doubtful row has a return loss")
+      Verdict {
+        headline: "A drop didn't come back",
+        detail: "{place(score)} lost {figure(score.loss())} L/h on the way out, "
+          + "and {figure(back)} on the way back.",
+      }
     }
     :not_cut_off(rest, so_far) => Verdict {
       headline: if night.is_stepping() {
@@ -88,7 +99,7 @@ pub fn verdict(night: Tally) -> Verdict {
 // Returns any reasons to doubt the verdict.
 pub fn warnings(night: Tally) -> List<Text> {
   var found = List<Text>()
-  if advice.advise(night) is :listen(score) | :not_cut_off(score, _)
+  if advice.advise(night) is :listen(score) | :doubtful(score) | :not_cut_off(score, _)
       and advice.follows_a_rise(night, score) {
     found.push("This follows a rise, so it may be overstated.")
   }
