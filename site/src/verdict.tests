@@ -3,6 +3,7 @@ import test_tabs { BrowserTab, css }
 import ./driving {
   enter, finish_short_night, open_short_night, open_with, shown, step, tap, tap_valve,
 }
+import ./examples { troubled_night }
 
 with test_tabs
 
@@ -46,6 +47,7 @@ test "the banner, the map, the chart and Ranking pass over a doubtful row" {
   tab = open_short_night()
   step(tab, 2, "1.05")
   expect shown(tab, advised) == ["Listen on Larkfield", "Losing 175 L/h along 420 m of main."]
+  expect shown(tab, warnings) == ["Too little came back at valve 2. Is it fully open?"]
   expect shown(tab, ".map .suspect text") == ["Larkfield"]
   tap(tab, "Ranking")
   expect shown(tab, ".score.worst h3") == ["Larkfield"]
@@ -59,11 +61,15 @@ test "no street is marked once every drop is doubtful, and she can still finish"
   step(tab, 1, "1.29")
   expect shown(tab, advised)[1]
     == "Losing 175 L/h along 420 m of main. Confirmed: 175 L/h on the way back."
+  still_dry = "The closing flow is 1,400 L/h below the start. A street may still be dry."
+  expect shown(tab, warnings) == ["Too little came back at valve 2. Is it fully open?", still_dry]
   correct_return(tab, 1, "1.14")
   expect shown(tab, advised) == [
     "A drop didn't come back",
     "Quarry Close lost 1,409 L/h on the way out, and 99 on the way back.",
   ]
+  expect shown(tab, warnings)
+    == ["Too little came back at valves 1 and 2. Are they fully open?", still_dry]
   for screen in ["Readings", "Ranking", "Valves"] {
     tap(tab, screen)
     expect tab.count(css(".suspect, .worst, .found")) == 0
@@ -99,6 +105,40 @@ test "a return loss confirms a street from 100 L/h" {
   }
 }
 
+test "the closing flow gets a warning from 200 L/h either side of the start" {
+  tab = open_mill_lane()
+  cases: List<(Text, Text?)> = [
+    ("1.06", "The closing flow is 200 L/h below the start. A street may still be dry."),
+    ("1.07", none),
+    ("1.45", none),
+    ("1.46", "The closing flow is 200 L/h above the start. Look for a burst."),
+  ]
+  for (closing, warning) in cases {
+    correct_return(tab, 0, closing)
+    expect shown(tab, warnings).first_where(text => text.contains("closing")) == warning
+  }
+}
+
+test "the closing flow gets its warning even if nothing was scored" {
+  tab = open_with(["2.69"])
+  tap_valve(tab, 1)
+  tap(tab, "Close the keypad")
+  tap(tab, "Start reopening")
+  step(tab, 1, "2.45")
+  expect shown(tab, advised)[0] == "Nothing was scored"
+  expect shown(tab, warnings)
+    == ["The closing flow is 240 L/h below the start. A street may still be dry."]
+}
+
+test "the warnings keep their order, and name the doubtful valves by number" {
+  expect words.warnings(troubled_night()) == [
+    "This follows a rise, so it may be overstated.",
+    "The flow moved at valve 3, which should have been dry.",
+    "Too little came back at valves 1, 2, 4 and 7. Are they fully open?",
+    "The closing flow is 499,990 L/h below the start. A street may still be dry.",
+  ]
+}
+
 test "a doubtful row isn't the street so far" {
   tab = open_with(["2.69", "2.45"])
   tap_valve(tab, 2)
@@ -109,6 +149,7 @@ test "a doubtful row isn't the street so far" {
   step(tab, 1, "2.69")
   expect shown(tab, advised)
     == ["The worst wasn't reached", "1,495 L/h is lost in the 8 stretches not cut off."]
+  expect shown(tab, warnings) == ["Too little came back at valve 1. Is it fully open?"]
   tap(tab, "Ranking")
   expect shown(tab, ".return-loss") == ["Return loss 25 L/h Doubtful"]
 }

@@ -1,7 +1,11 @@
 // Checks each drop against the flow that came back when its valve was reopened.
 import ./advice { least_loss }
+import ./district { Valve }
 import ./scores { Score }
 import ./tally { Reading, Tally }
+
+// How far the closing flow has to be from the start to get a warning, in litres an hour.
+const least_gap = 200
 
 // What a row lost on the way back, in litres an hour.
 pub fn return_loss(night: Tally, row: Score) -> Int? {
@@ -33,4 +37,31 @@ pub fn is_doubtful(night: Tally, row: Score) -> Bool {
 
   back = return_loss(night, row) else return false
   back < least_loss <= row.loss()
+}
+
+// Returns the valves of the doubtful rows, in number order.
+pub fn doubtful_valves(night: Tally) -> List<Valve> {
+  claim every valve: Valve {
+    result.has(valve)
+      == any row in scores.all_scores(night) { row.valve == valve and is_doubtful(night, row) }
+  }
+
+  claim every i in 1..result.size { result[i - 1] < result[i] }
+
+  rows = scores.all_scores(night)
+  district.valves.filter(valve => rows.any(row => row.valve == valve and is_doubtful(night, row)))
+}
+
+// Returns how many L/h the closing flow is above the start, if it's far enough off to warn of.
+pub fn closing_gap(night: Tally) -> Int? {
+  claim if night.return_flows.get(0) is some(closing) {
+    litres = (closing.units - night.readings[0].units) * 10
+    if -200 < litres < 200 { result is none } else { result == litres }
+  } else {
+    result is none
+  }
+
+  closing = try night.closing_flow()
+  gap = (closing - night.readings[0]).units * 10
+  if gap.abs() >= least_gap { gap } else { none }
 }

@@ -1,5 +1,4 @@
 import ./examples { short_night, stepped, two_am, walked_back }
-import ./district
 
 fn return_losses(night: Tally) -> List<Int?> {
   scores.all_scores(night).map(score => return_loss(night, score))
@@ -20,7 +19,7 @@ test "the latest reading doesn't stand in once it has a return flow of its own" 
 
 // Quarry Close's homes use 41 L/h at an allowance of 1.7, and Mill Lane's use 90 at 2.0.
 test "a row is doubtful from a loss of 100 L/h, and below a return loss of 100" {
-  cases: List<(district.Valve, tally.Allowance, Reading, Reading, Bool)> = [
+  cases: List<(Valve, tally.Allowance, Reading, Reading, Bool)> = [
     (2, 1.7, 1.14, 1.00, false),
     (5, 2.0, 1.19, 1.00, true),
     (2, 1.7, 2.00, 1.14, true),

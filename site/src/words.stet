@@ -108,5 +108,20 @@ pub fn warnings(night: Tally) -> List<Text> {
     found.push("The flow moved at valve {valve}, which should have been dry.")
   }
 
+  doubted = way_back.doubtful_valves(night).map(valve => "{valve}")
+  match doubted {
+    [] => {}
+    [only] => found.push("Too little came back at valve {only}. Is it fully open?")
+    [.., last] => {
+      others = doubted[..doubted.size - 1].join(", ")
+      found.push("Too little came back at valves {others} and {last}. Are they fully open?")
+    }
+  }
+
+  if way_back.closing_gap(night) is some(gap) {
+    meaning = if gap < 0 { "below the start. A street may still be dry." } else { "above the start. Look for a burst." }
+    found.push("The closing flow is {figure(gap.abs())} L/h {meaning}")
+  }
+
   found
 }
