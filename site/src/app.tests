@@ -309,9 +309,10 @@ test "wherever a save with a shut valve is cut short, stray taps never get her a
 test "whatever was saved, the map, the chart, the report and the list follow the banner" (
   start: Reading,
   steps: List<(Valve, Reading)>,
+  returns: List<Reading?>,
 ) {
   set_time_limit(120s)
-  night = finished(start, steps)
+  night = finished(start, steps, returns)
   var streets = List<Text>(), columns = List<Text>()
   if advice.advise(night) is :listen(row) {
     for stretch in row.stretches { streets.push(stretch.street) }
@@ -339,10 +340,11 @@ test "whatever was saved, the map, the chart, the report and the list follow the
 test "whatever the readings, no screen puts a hyphen before a figure" (
   start: Reading,
   steps: List<(Valve, Reading)>,
+  returns: List<Reading?>,
 ) {
   set_time_limit(120s)
   tab = open_tab("/")
-  save_unheard(tab, finished(start, steps))
+  save_unheard(tab, finished(start, steps, returns))
   tab.reload()
 
   targets: List<Text> = ["Ranking", "Readings", "Valves", "See the report", "Copy as text"]

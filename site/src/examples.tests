@@ -19,12 +19,13 @@ pub fn stepped(start: Reading, steps: [(Valve, Reading)]) -> Tally {
 }
 
 // Like `stepped`, but it skips a valve that's already shut, and then reopens them all and finishes.
-pub fn finished(start: Reading, steps: [(Valve, Reading)]) -> Tally {
+pub fn finished(start: Reading, steps: [(Valve, Reading)], returns: [Reading?]) -> Tally {
   var night = stepped(start, [])
   for (valve, reading) in steps {
     if night.shut(valve, two_am()) { expect night.record(reading) }
   }
 
+  night = walked_back(night, returns)
   for valve in night.shut_valves() { expect night.reopen(valve, two_am()) }
   expect night.finish(two_am())
   night

@@ -8,13 +8,17 @@ import widgets/toasts
 import ./district
 import ./scores
 import ./tally { Tally }
+import ./way_back
 import ./words
 
-data Loss { place: Text, litres: Text, per_km: Text }
+data Loss { place: Text, litres: Text, per_km: Text, return_loss: Text?, is_doubtful: Bool }
 pub Loss is fields.Fields
 
 data Line { valve: Text, shut: Text, reopened: Text, flow: Text }
 pub Line is fields.Fields
+
+data Return { reading: Text, out: Text, back: Text }
+pub Return is fields.Fields
 
 pub view Report(night: Tally, is_practice: Bool, on.close) {
   live title = "{district.name}, {date_of(night)}"
@@ -37,6 +41,7 @@ pub view Report(night: Tally, is_practice: Bool, on.close) {
         cards={false}
         empty="No valve was shut."
       />
+      if not night.return_flows.is_empty() { <Returns night={night}/> }
     </div>
     <div class="actions">
       <button class="big" on.click={on.close()}>"Close"</button>
@@ -61,7 +66,29 @@ view Losses(night: Tally) {
     label="Ranking"
     cards={false}
     empty="No flow was read."
-  />
+  >
+    // A small phone has no room for another column.
+    view cell(loss, field) {
+      "{@table.cell_text(loss, field)}"
+      if field == "place" and loss.return_loss is some(back) {
+        <div class="return-loss">
+          " Return loss {back} L/h"
+          if loss.is_doubtful { " " <span class="doubtful">"Doubtful"</span> }
+        </div>
+      }
+    }
+  </data_table.Table>
+}
+
+view Returns(night: Tally) {
+  live columns = [
+    data_table.column("reading", "Return flows, m³/h", sortable: false),
+    data_table.column("out", "Out", sortable: false, numeric: true),
+    data_table.column("back", "Back", sortable: false, numeric: true),
+  ]
+  live table = data_table.table(returns(night), flow => flow.reading, @columns)
+
+  <data_table.Table class="returns" table={@table} label="Return flows" cards={false}/>
 }
 
 action copy_report(text: Text) {
@@ -85,6 +112,11 @@ fn summary(night: Tally) -> Text {
   var sentences: List<Text> = [words.verdict(night).detail]
   sentences.append(words.warnings(night))
   if night.readings.first() is some(start) { sentences.push("The starting flow was {start} m³/h.") }
+  sentences.push(match night.closing_flow() {
+    some(closing) => "The closing flow was {closing} m³/h."
+    none => "No closing flow was taken."
+  })
+
   sentences.push("Each home was allowed {night.allowance} L/h.")
   sentences.join(" ")
 }
@@ -94,7 +126,23 @@ fn losses(night: Tally) -> List<Loss> {
     place: words.place(score),
     litres: words.figure(score.loss()),
     per_km: words.figure(score.loss_per_km()),
+    return_loss: way_back.return_loss(night, score).map(words.figure),
+    is_doubtful: way_back.is_doubtful(night, score),
   })
+}
+
+fn returns(night: Tally) -> List<Return> {
+  var found = List<Return>()
+  for index, reading in reverse night.readings {
+    back = night.return_flows.get(index) else continue
+    found.push(Return {
+      reading: words.reading_name(night, index),
+      out: "{reading}",
+      back: "{back}",
+    })
+  }
+
+  found
 }
 
 fn lines(night: Tally) -> List<Line> {
@@ -118,12 +166,20 @@ fn as_text(title: Str, night: Tally) -> Text {
   var text = "Step test of {title}\n{words.verdict(night).headline}. {summary(night)}\n"
   text.add("\nLosses, worst first\n")
   for loss in losses(night) {
-    text.add("{loss.place}: {loss.litres} L/h, {loss.per_km} per km\n")
+    text.add("{loss.place}: {loss.litres} L/h, {loss.per_km} per km")
+    if loss.return_loss is some(back) { text.add(". Return loss {back} L/h") }
+    if loss.is_doubtful { text.add(". Doubtful") }
+    text.add("\n")
   }
 
   text.add("\nValve log\n")
   for line in lines(night) {
     text.add("Valve {line.valve}: shut {line.shut}, reopened {line.reopened}, flow {line.flow}\n")
+  }
+
+  if not night.return_flows.is_empty() { text.add("\nReturn flows, m³/h\n") }
+  for flow in returns(night) {
+    text.add("{flow.reading}: {flow.out} out, {flow.back} back\n")
   }
 
   text

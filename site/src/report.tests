@@ -1,7 +1,10 @@
 import json
 import test_tabs { BrowserTab, css, open_tab, wait }
 import ./district { Valve }
-import ./driving { enter, open_with, reopen_and_finish, reopen_and_skip, shown, step, tap }
+import ./driving {
+  enter, finish_short_night, open_short_night, open_with, reopen_and_finish, reopen_and_skip, shown,
+  step, tap,
+}
 import ./examples { finished, stepped, two_am }
 import ./notebook { Notebook }
 import ./tally { Reading }
@@ -42,7 +45,7 @@ test "the report can be copied as a message" {
   tap(tab, "Copy as text")
   expect tab.copied()?.replace("\u{202f}", " ") == """
     Step test of Heron Reach, Jan 8, 2027, 2:00 AM
-    Listen on Quarry Close. Losing 759 L/h along 180 m of main. The starting flow was 2.00 m³/h. Each home was allowed 1.7 L/h.
+    Listen on Quarry Close. Losing 759 L/h along 180 m of main. The starting flow was 2.00 m³/h. No closing flow was taken. Each home was allowed 1.7 L/h.
 
     Losses, worst first
     Quarry Close: 759 L/h, 4,217 per km
@@ -127,7 +130,8 @@ test "the report gives both figures for each row, on screen and as copied, now o
   tap(tab, "Copy as text")
   expect (tab.copied() else "").lines()[1..6] == [
     "The worst wasn't reached. 1,495 L/h is lost in the 8 stretches not cut off. "
-      + "So far: Larkfield, 175 L/h. The starting flow was 2.69 m³/h. Each home was allowed 1.7 L/h.",
+      + "So far: Larkfield, 175 L/h. The starting flow was 2.69 m³/h. "
+      + "No closing flow was taken. Each home was allowed 1.7 L/h.",
     "",
     "Losses, worst first",
     "Larkfield: 175 L/h, 417 per km",
@@ -138,24 +142,110 @@ test "the report gives both figures for each row, on screen and as copied, now o
 test "whatever was saved, the report shows its whole ranking, and copies the rows that it shows" (
   start: Reading,
   steps: List<(Valve, Reading)>,
+  flows_back: List<Reading?>,
 ) {
   set_time_limit(120s)
-  night = finished(start, steps)
+  night = finished(start, steps, flows_back)
   tab = open_tab("/")
   tab.store(:unsent, "step-test", json.encode(Notebook { earlier: [night] }))
   wait(1s)
   tap(tab, css(".earlier"))
   on_screen = rows(tab, ".losses")
-  expect on_screen == scores.ranking(night).map(
-    row => "{words.place(row)} | {words.figure(row.loss())} | {words.figure(row.loss_per_km())}"
-  )
+  expect on_screen == scores.ranking(night).map(row => {
+    back =
+      way_back.return_loss(night, row).map(loss => " Return loss {words.figure(loss)} L/h") else ""
+    mark = if way_back.is_doubtful(night, row) { " Doubtful" } else { "" }
+    "{words.place(row)}{back}{mark} | {words.figure(row.loss())} | {words.figure(row.loss_per_km())}"
+  })
 
   // After the summary, each paragraph is a heading and the rows of one table.
   tap(tab, "Copy as text")
   copied = (tab.copied() else "").split_text("\n\n").list()
   expect copied.size == 1 + tab.count(css(".report table"))
-  expect copied[1].lines()[1..]
-      .map(line => line.replace(": ", " | ").replace(" L/h, ", " | ").replace(" per km", ""))
-    == on_screen
+  expect on_screen == copied[1].lines()[1..].map(line => {
+    (figures, check) = line.cut_text(" per km")
+    figures.replace(": ", "{(check else "").replace(".", "")} | ").replace(" L/h, ", " | ")
+  })
+
   expect copied[2].lines().size == 1 + rows(tab, ".log").size
+  expect tab.count(css(".returns tbody tr")) == night.return_flows.size
+  if copied.get(3) is some(flows) { expect flows.lines().size == 1 + night.return_flows.size }
+}
+
+test "the report gives the return losses and every return flow, now or later" {
+  tab = finish_short_night()
+  if each(false, true) {
+    tap(tab, "New test")
+    tab.reload()
+    tap(tab, css(".earlier"))
+  } else {
+    tap(tab, "See the report")
+  }
+
+  expect tab.has_text(css(".report"), "The closing flow was 2.68 m³/h.")
+  expect rows(tab, ".losses") == [
+    "Quarry Close Return loss 1,389 L/h | 1,409 | 7,828",
+    "Larkfield Return loss 185 L/h | 175 | 417",
+    "7 stretches not cut off | 85 | 24",
+  ]
+  expect rows(tab, ".returns") == ["After valve 1 | 2.45 | 2.43", "Starting flow | 2.69 | 2.68"]
+}
+
+test "a doubtful row is marked in the report, on screen and as copied" {
+  tab = open_tab("/")
+  night = finished(2.69, [(1, 2.45), (2, 1.00)], [1.05, 1.29])
+  tab.store(:unsent, "step-test", json.encode(Notebook { current: night }))
+  wait(1s)
+  tap(tab, "See the report")
+  expect rows(tab, ".losses")[0] == "Quarry Close Return loss 9 L/h Doubtful | 1,409 | 7,828"
+  tap(tab, "Copy as text")
+  expect (tab.copied() else "").replace("\u{202f}", " ").lines()[1..] == [
+    "Listen on Larkfield. Losing 175 L/h along 420 m of main. Confirmed: 175 L/h on the way back. "
+      + "Too little came back at valve 2. Is it fully open? "
+      + "The closing flow is 1,400 L/h below the start. A street may still be dry. "
+      + "The starting flow was 2.69 m³/h. The closing flow was 1.29 m³/h. "
+      + "Each home was allowed 1.7 L/h.",
+    "",
+    "Losses, worst first",
+    "Quarry Close: 1,409 L/h, 7,828 per km. Return loss 9 L/h. Doubtful",
+    "Larkfield: 175 L/h, 417 per km. Return loss 175 L/h",
+    "7 stretches not cut off: 85 L/h, 24 per km",
+    "",
+    "Valve log",
+    "Valve 1: shut 2:00 AM, reopened 2:00 AM, flow 2.45",
+    "Valve 2: shut 2:00 AM, reopened 2:00 AM, flow 1.00",
+    "",
+    "Return flows, m³/h",
+    "After valve 1: 2.45 out, 1.05 back",
+    "Starting flow: 2.69 out, 1.29 back",
+  ]
+}
+
+test "she can skip every return flow and finish, and the report says that there's no closing flow" {
+  tab = open_short_night()
+  for valve in [2, 1] { reopen_and_skip(tab, valve) }
+  tap(tab, "Finish the test")
+  expect shown(tab, ".verdict :is(h2, p)")
+    == ["Listen on Quarry Close", "Losing 1,409 L/h along 180 m of main."]
+  expect shown(tab, ".actions button") == ["New test", "See the report"]
+  tap(tab, "See the report")
+  expect tab.has_text(css(".report"), "No closing flow was taken.")
+}
+
+test "a test that was finished before there were return flows has none" {
+  saved = `{"readings":[2.69,2.45],"closures":[`
+    + `{"valve":1,"shut_at":"2027-01-08T02:00:00.000Z","reopened_at":"2027-01-08T02:10:00.000Z"}`
+    + `],"finished_at":"2027-01-08T02:15:00.000Z","allowance":1.7}`
+  tab = open_tab("/")
+  tab.store(:unsent, "step-test", `{"current":` + saved + `,"earlier":[` + saved + `]}`)
+  tab.reload()
+  if each(false, true) {
+    tap(tab, "New test")
+    tap(tab, css(".earlier:last-child"))
+  } else {
+    tap(tab, "See the report")
+  }
+
+  expect tab.has_text(css(".report"), "No closing flow was taken.")
+  expect tab.count(css(".returns, .return-loss")) == 0
 }
