@@ -51,7 +51,7 @@ The least loss that's worth a walk is 100 L/h, so a leak under 100 L/h shows onl
 5. **No clear leak**, if any row has a loss or the flow fell at a dry valve.
 6. **No sign of a leak**.
 
-Its warnings come in this order: of a rise, of a flow that moved at a dry valve, of the valves whose rows are doubtful, and of a closing flow that's 200 L/h or more from the start. However long the banner, all eight valves stay in sight at 360 by 640, and she can still read all of it.
+Its warnings come in this order: of a rise, of a flow that moved at a dry valve, of the valves whose rows are doubtful, and of a closing flow that's 200 L/h or more from the start. However long the banner, all eight valves stay in sight at 360 by 640, and the banner then scrolls. Its foot glows while there's more to read.
 
 The map, the chart and Ranking mark a street only while she's told to listen on it. The report and the list of earlier tests follow the same rule, whenever the test was saved. The report also gives each row of the ranking, with its loss in L/h and per km.
 

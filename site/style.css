@@ -25,6 +25,9 @@ html, body { background: var(--night); color: var(--ink); }
 /* A dragging glove shouldn't reload the page, and a double tap shouldn't zoom it. */
 html { overscroll-behavior: none; touch-action: manipulation; font-variant-numeric: tabular-nums; }
 
+/* Whatever takes the focus is scrolled clear of the tab bar. */
+html { scroll-padding-bottom: 4.5rem; }
+
 h1, h2, h3, p, ol, ul, dl, dd, figure { margin: 0; }
 ol, ul { padding: 0; list-style: none; }
 h2 { font-size: 1.1875rem; line-height: 1.25; }

@@ -45,6 +45,9 @@ main { display: flex; flex: 1; flex-direction: column; gap: 0.625rem; padding: 0
   .under-way.with-map { padding-bottom: 4.5rem; }
   .under-way .map-frame { order: 1; flex: none; aspect-ratio: 380 / 262; }
   .with-map .tab-bar { position: fixed; z-index: 1; inset-inline: 0; margin: 0; }
+
+  /* A long banner can push the last row of buttons under the tab bar, but not the valves. */
+  .under-way.with-map .work { max-height: max(100dvh - 8rem, 27rem); }
 }
 
 @media (min-width: 52rem) {

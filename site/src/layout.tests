@@ -1,9 +1,12 @@
 // These measure the page, so they run in Chromium.
+import json
 import test_tabs { BrowserTab, css, open_tab, wait }
 import ./driving {
   enter, key_in, open_whole_night, open_with, reopen_and_finish, shown, shut_count, step, tap,
   tap_valve,
 }
+import ./examples { troubled_night }
+import ./notebook { Notebook }
 
 with test_tabs
 
@@ -117,6 +120,56 @@ test "the report's longest name and largest figures fit a small phone" {
   cells = shown(tab, ".losses td")
   expect cells.has("Church Street and Orchard Way") and cells.has("−5,555,728")
   expect not tab.overflows_horizontally(css(".losses"))
+}
+
+fn open_troubled_night() -> BrowserTab {
+  tab = open_tab("/")
+  tab.resize(360, 640)
+  tab.store(:unsent, "step-test", json.encode(Notebook { current: troubled_night() }))
+  tab.reload()
+  tab
+}
+
+fn expect_valves_in_sight(tab: BrowserTab) {
+  banner = tab.bounding_box(css(".verdict"))
+  bar = tab.bounding_box(css(".tab-bar"))
+  valves = tab.bounding_boxes(css(".valve"))
+  expect valves.size == 8
+  for valve in valves {
+    expect banner.y + banner.height <= valve.y and valve.y + valve.height <= bar.y
+  }
+}
+
+test "a banner with every warning leaves the valves in sight, and she can read all of it" {
+  tab = open_troubled_night()
+  expect tab.count(css(".verdict .risen")) == 4
+  expect_valves_in_sight(tab)
+  banner = tab.bounding_box(css(".verdict"))
+  expect tab.bounding_box(css("header")).height
+    <= banner.y
+    <= tab.bounding_box(css(".verdict h2")).y
+
+  tab.scroll_by(css(".verdict"), 0.0, 2000.0)
+  last = tab.bounding_box(css(".verdict p:last-child"))
+  expect banner.y <= last.y and last.y + last.height <= banner.y + banner.height
+  expect tab.bounding_box(css(".verdict")) == banner
+  expect_valves_in_sight(tab)
+}
+
+test "the largest return flows and losses fit a small phone, and their buttons suit a glove" {
+  set_time_limit(120s)
+  tab = open_troubled_night()
+  targets: List<Text> = [
+    "Ranking", "Readings", css("#return-0"), "Close the keypad", "Valves", "Finish the test",
+    "See the report",
+  ]
+  for target in targets {
+    tap(tab, target)
+    check_screen(tab)
+  }
+
+  expect not tab.overflows_horizontally(css(".losses"))
+  expect not tab.overflows_horizontally(css(".returns"))
 }
 
 test "the warning of a full store is in sight, and leaves the keypad where it was" {

@@ -15,6 +15,8 @@
 h2 { font-size: 1.5rem; }
 .contents :global(:is(td, th)) { padding-inline: 0.5rem; background: var(--surface); font-size: 1rem; }
 .losses { margin-bottom: 1rem; }
+.returns { margin-top: 1rem; }
+.return-loss span { white-space: nowrap; }
 
 /* A long name wraps, so that its figures stay on a small phone's screen. */
 .losses :global(:is(td, th):first-child) { white-space: normal; }

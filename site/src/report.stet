@@ -69,10 +69,10 @@ view Losses(night: Tally) {
   >
     // A small phone has no room for another column.
     view cell(loss, field) {
-      "{@table.cell_text(loss, field)}"
+      <span>{@table.cell_text(loss, field)}</span>
       if field == "place" and loss.return_loss is some(back) {
         <div class="return-loss">
-          " Return loss {back} L/h"
+          " Return loss " <span>"{back} L/h"</span>
           if loss.is_doubtful { " " <span class="doubtful">"Doubtful"</span> }
         </div>
       }
