@@ -141,7 +141,14 @@ fn worst_doubtful(night: Tally) -> Score? {
     if is_doubtful(night, row) { result is some(worst) and not ranks_above(row, worst) }
   }
 
-  scores.ranking(night).first_where(row => is_doubtful(night, row))
+  ranked = scores.ranking(night)
+  prove every lower in 0..ranked.size {
+    every higher in 0..=lower { not ranks_above(ranked[lower], ranked[higher]) }
+  } by {
+    no_row_outranks_an_earlier_one(night, lower)
+  }
+
+  ranked.first_where(row => is_doubtful(night, row))
 }
 
 proof fn no_row_outranks_an_earlier_one(night: Tally, at: Size) {

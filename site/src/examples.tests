@@ -54,6 +54,8 @@ pub fn walked_back(take night: Tally, flows: [Reading?]) -> Tally {
 
 // Its banner has a long name, large figures and every warning.
 pub fn troubled_night() -> Tally {
-  night = stepped(999.99, [(7, 900.00), (2, 800.00), (1, 700.00), (4, 600.00), (3, 590.00), (5, 999.99), (8, 0.00)])
+  night = stepped(999.99, [
+    (7, 900.00), (2, 800.00), (1, 700.00), (4, 600.00), (3, 590.00), (5, 999.99), (8, 0.00),
+  ])
   walked_back(night, [500.00, 500.00, 500.00, 500.00, 500.00, 500.00, 500.00])
 }

@@ -234,6 +234,24 @@ pub proof fn working_the_valves_changes_no_score(
   the_same_steps_score_the_same(night, worked(night, work, valve, now), step)
 }
 
+// Nor does taking or correcting a return flow.
+pub proof fn a_return_flow_changes_no_score(
+  changed: Tally,
+  night: Tally,
+  index: Size,
+  flow: Reading,
+) {
+  require tally.is_with_return(changed, night, index, flow)
+  claim all_scores(changed) == all_scores(night)
+  claim ranking(changed) == ranking(night)
+
+  prove every step in 0..night.readings.size {
+    score_at(changed, step) == score_at(night, step)
+  } by {
+    the_same_steps_score_the_same(night, changed, step)
+  }
+}
+
 proof fn the_same_steps_score_the_same(night: Tally, other: Tally, step: Size) {
   require step < night.readings.size
   require other.readings == night.readings and other.allowance == night.allowance

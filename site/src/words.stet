@@ -74,7 +74,9 @@ pub fn verdict(night: Tally) -> Verdict {
     :listen(score) => Verdict {
       headline: "Listen on {place(score)}",
       detail: "Losing {figure(score.loss())} L/h along {figure(score.metres())} m of main."
-        + (way_back.return_loss(night, score).map(loss => " Confirmed: {figure(loss)} L/h on the way back.") else ""),
+        + (way_back.return_loss(night, score)
+            .map(loss => " Confirmed: {figure(loss)} L/h on the way back.")
+          else ""),
     }
     :doubtful(score) => {
       back = way_back.return_loss(night, score) else panic("a doubtful row has a return loss")
@@ -119,7 +121,12 @@ pub fn warnings(night: Tally) -> List<Text> {
   }
 
   if way_back.closing_gap(night) is some(gap) {
-    meaning = if gap < 0 { "below the start. A street may still be dry." } else { "above the start. Look for a burst." }
+    meaning = if gap < 0 {
+      "below the start. A street may still be dry."
+    } else {
+      "above the start. Look for a burst."
+    }
+
     found.push("The closing flow is {figure(gap.abs())} L/h {meaning}")
   }
 
