@@ -145,6 +145,7 @@ fn worst_doubtful(night: Tally) -> Score? {
   prove every lower in 0..ranked.size {
     every higher in 0..=lower { not ranks_above(ranked[lower], ranked[higher]) }
   } by {
+    // The ranking's own claims compare only neighbors.
     no_row_outranks_an_earlier_one(night, lower)
   }
 

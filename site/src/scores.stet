@@ -244,12 +244,6 @@ pub proof fn a_return_flow_changes_no_score(
   require tally.is_with_return(changed, night, index, flow)
   claim all_scores(changed) == all_scores(night)
   claim ranking(changed) == ranking(night)
-
-  prove every step in 0..night.readings.size {
-    score_at(changed, step) == score_at(night, step)
-  } by {
-    the_same_steps_score_the_same(night, changed, step)
-  }
 }
 
 proof fn the_same_steps_score_the_same(night: Tally, other: Tally, step: Size) {
