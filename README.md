@@ -51,7 +51,7 @@ The least loss that's worth a walk is 100 L/h, so a leak under 100 L/h shows onl
 5. **No clear leak**, if any row has a loss or the flow fell at a dry valve.
 6. **No sign of a leak**.
 
-Its warnings come in this order: of a rise, of a flow that moved at a dry valve, of the valves whose rows are doubtful, and of a closing flow that's 200 L/h or more from the start. However long the banner, all eight valves stay in sight at 360 by 640, and the banner then scrolls. Its foot glows while there's more to read.
+Its warnings come in this order: of a rise, of a flow that moved at a dry valve, of the valves whose rows are doubtful, and of a closing flow that's 200 L/h or more from the start. However long the banner, all eight valves stay in sight at 360 by 640. A banner that doesn't fit scrolls, and its foot glows while there's more to read.
 
 The map, the chart and Ranking mark a street only while she's told to listen on it. The report and the list of earlier tests follow the same rule, whenever the test was saved. The report also gives each row of the ranking, with its loss in L/h and per km.
 
@@ -61,6 +61,8 @@ The map, the chart and Ranking mark a street only while she's told to listen on 
 - A digit that's tapped twice types twice, even if it was a glove's bounce.
 - The notice to open a valve again isn't saved, so a reload dismisses it, as Escape does.
 - If two tabs save within a few milliseconds, one change may be lost. A tab that couldn't save keeps its own count, and its warning, once another tab has saved.
+- A question warns only of the return flows that its tab knew of when it asked. The valve is counted even if that discards one that another tab has saved since.
+- On a small phone, a long banner pushes the buttons that are below the valves out of sight, so she scrolls to them.
 - If the browser's data is cleared, the count is 0 with no warning.
 - A damaged save takes the earlier tests off the page too, since they're in the same save.
 
@@ -78,22 +80,32 @@ Of readings and valves (site/src/tally.stet and scores.stet):
 - A valve is in the count from when it's marked shut until it's marked reopened or taken back, and is never in it twice. Any shut valve can be marked reopened at any time.
 - A test that's under way can finish exactly when no valve is shut. A finished test leaves every stretch with water.
 
+Of return flows (tally.stet, scores.stet and way_back.stet):
+
+- A return flow is due exactly when "On the way back" says, and is taken only then.
+- Taking or correcting one changes no valve, reading or loss, and leaves the ranking as it was. Whether she can reopen a valve or finish never depends on one.
+- Marking a valve still shut, or shutting a new one, discards just the return flows that "On the way back" names.
+- The return loss, when there is one, and which rows are doubtful, are as it describes.
+- The valves to warn of are those of the doubtful rows, in number order, and the closing flow is off exactly when it's 200 L/h or more from the start. Putting those in the banner is only tested.
+
 Of the ranking and the advice (scores.stet, advice.stet and words.stet):
 
 - A drop is scored to every stretch that its valve cut off, and never to one that was already dry or that the valve doesn't feed. The latest reading goes to all the rest.
 - The allowance for homes, the loss and the loss per km are the figures that "How it scores" describes.
 - Once there's a starting flow, each stretch is ranked exactly once. The ranking follows loss per km, with ties in the order that they were cut off.
 - Once a valve has its reading, the headline is "No sign of a leak" exactly when no row of the ranking has a loss and the flow didn't fall at a dry valve. The allowances then cover the whole starting flow.
-- Once a valve has its reading, the banner gives the first of its five rules that applies, and picks the valve or the rows that the rule names. Putting those into the detail's words is only tested, and so is the choice between "still ahead" and "wasn't reached".
+- Once a valve has its reading, the banner gives the first of its six rules that applies, and picks the valve or the rows that the rule names. Putting those into the detail's words is only tested, and so is the choice between "still ahead" and "wasn't reached".
 - She's never told to listen on a row that loses under 100 L/h, or less than the rest does, or whose flow rose.
+- She's never told to listen on a doubtful row, and one is never picked for "So far".
 - If any row loses 100 L/h or more, the headline is neither "No clear leak" nor "No sign of a leak".
-- If just one row loses 100 L/h or more, a valve has cut it off, and no fall at a dry valve exceeds its loss, she's sent there.
+- If just one row loses 100 L/h or more, a valve has cut it off, it isn't doubtful, and no fall at a dry valve exceeds its loss, she's sent there.
 
 Of every tap, even on a button that's added later (app.stet and notebook.stet):
 
 - A valve is taken back, or marked still shut, only after she has confirmed a question that names it. The same goes for reopening one, unless the page is at its reopening stage.
 - Nothing else takes a valve out of the count. A reading stays until it's corrected, its valve is taken back, or its finished test is put away.
-- On a screen that's up to date, a reading that's due, a correction and an allowance are kept as she gave them. Nothing else changes a test's allowance.
+- On a screen that's up to date, a reading or a return flow that's due, a correction and an allowance are kept as she gave them. Nothing else changes a test's allowance.
+- A return flow is kept only with the reading that had exactly the same valves shut. It stays until it's corrected, a valve that joins the count discards it, or its finished test is put away.
 - If another tab has overtaken her screen, a tap can add a valve to the count, and is otherwise refused.
 - A new test begins only once this one has finished. That keeps the finished test, unless it was a practice or shut no valve.
 - No earlier test is changed or lost, and a real test never turns into a practice.
@@ -107,14 +119,17 @@ Of every tap, even on a button that's added later (app.stet and notebook.stet):
 
 ### Checked as the page runs
 
-- A saved test is checked as it's read. If it has a valve twice, has readings that don't match its valves, or finished with a valve shut, the save counts as damaged. The count then shows as "?" until she says that every valve is open.
+- A saved test is checked as it's read. If it has a valve twice, has readings that don't match its valves, has a return flow with no reading or whose next valve isn't reopened, or finished with a valve shut, the save counts as damaged. The count then shows as "?" until she says that every valve is open.
 
 ### Only tested
 
 - When a reading or the next valve is due, which change each button asks for, the questions before a valve out of turn and after a damaged save, the notice to open a valve again, and that a tap that's refused says so.
-- That the district's routes form a tree, and that a practice's leak is found on any stretch.
+- That the keypad opens for a return flow, that skipping changes nothing, and the questions' warnings of what would be discarded.
+- That the district's routes form a tree, and that a practice's leak is found on any stretch, and is confirmed behind any valve.
 - All that's drawn: the count, the banner and its warnings, the name of a row of several streets, the lists, the map, the chart and the report, and that a figure below zero has a minus sign.
 - That the count is the largest figure and stays in sight, and that the page's own buttons are at least 56 pixels each way, at three sizes of window. Each text with a digit in it is measured by its box, since a test can't read a font's size.
+- That the valves stay in sight at 360 by 640 under a banner with every warning.
+- That a test which was saved before there were return flows still opens.
 - Reloading, two tabs, a tab that's out of date, a full or damaged store and the warning of each, and opening with no signal.
 - That a glove's second bounce doesn't press whatever has just appeared. Taps are ignored for 350 ms after a valve is pressed, or the keypad, a question or that notice comes or goes.
 
@@ -122,7 +137,7 @@ No test covers keeping the screen on, or downloading the report when the clipboa
 
 ## Stet's parts
 
-It uses the starter's look, icons, dialog, tabs, toasts and relative_time, and extra/data_table for the report's ranking and valve log. It leaves these:
+It uses the starter's look, icons, dialog, tabs, toasts and relative_time, and extra/data_table for the report's ranking, valve log and return flows. It leaves these:
 
 - **extra/data_table for the Ranking and Readings screens.** Their order is their meaning, and each row is a bar or one large button, so they're plain lists.
 - **extra/undo.** A general Undo could take a shut valve out of the count. Each way back here names its valve and asks about it.
