@@ -122,6 +122,18 @@ test "the report's longest name and largest figures fit a small phone" {
   expect not tab.overflows_horizontally(css(".losses"))
 }
 
+test "the widest return loss fits beside the report's widest figures" {
+  tab = open_with(["0"])
+  tab.resize(360, 640)
+  step(tab, 2, "999.99")
+  tap(tab, "Start reopening")
+  step(tab, 2, "0")
+  tap(tab, "Finish the test")
+  tap(tab, "See the report")
+  expect shown(tab, ".losses .return-loss") == ["Return loss −1,000,031 L/h"]
+  expect not tab.overflows_horizontally(css(".losses"))
+}
+
 fn open_troubled_night() -> BrowserTab {
   tab = open_tab("/")
   tab.resize(360, 640)
@@ -156,7 +168,7 @@ test "a banner with every warning leaves the valves in sight, and she can read a
   expect_valves_in_sight(tab)
 }
 
-test "the largest return flows and losses fit a small phone, and their buttons suit a glove" {
+test "large return flows and losses fit a small phone, and their buttons suit a glove" {
   set_time_limit(120s)
   tab = open_troubled_night()
   targets: List<Text> = [
