@@ -6,6 +6,10 @@ A phone page for a water technician on a night step test. It scores each stretch
     stet prove
     stet test           # some tests need Chromium
 
+## An open question
+
+**May a test be scrapped while a valve is shut?** The ticket for scrapping doesn't say, and all its cases have every valve open. Scrapping would take the valve out of the count and could leave a street dry, so the page refuses until each one is reopened or taken back.
+
 ## Using it
 
 To try it at a desk, tap **Practice run**. That hides a leak on a random street, and a pretend colleague calls out the readings.
@@ -14,7 +18,7 @@ To try it at a desk, tap **Practice run**. That hides a leak on a random street,
 2. Shut a valve, tap it, and enter the new flow. The next one in from the far end has a ring round it.
 3. The banner says where to listen. **Ranking** shows the working, and sets the allowance. **Readings** charts the steps, and lets you correct any reading or return flow, or take back the latest valve.
 4. Tap **Start reopening**, and then each valve as you open it. Enter the flow that comes back, which checks the drop, or tap **Skip**.
-5. Finish the test, and copy its report, which is dated by its first valve.
+5. Finish the test, and copy its report, which is dated by its first valve. If the figures are worthless, scrap the test instead.
 
 Everything is saved on the phone as you go. If the phone can't save, a warning stays beside the count until a save works, and the browser asks before a reload, which would lose what wasn't saved. While a valve is shut, the page asks the browser to keep the screen on.
 
@@ -37,6 +41,14 @@ Everything is saved on the phone as you go. If the phone can't save, a warning s
 - A row is *doubtful* if its loss is at least 100 L/h and its return loss is under 100. A dry valve has no row, so it's never doubtful.
 - Ranking and the report give each row's return loss, and mark the doubtful rows. The report also gives every return flow, and the closing flow or that none was taken.
 - A test that was saved before there were return flows opens with none.
+
+## Scrapping a test
+
+- **Scrap this test** is at the foot of Readings, from the starting flow until the test is put away. The earlier tests have no such button.
+- While a valve is shut, the button is disabled, and a line above it says to reopen every valve first.
+- It asks first, and anything but **Scrap it** leaves the test as it was. The answer is about the test as it stood when she was asked, so it's refused if another tab has changed that since.
+- The test goes for good, with its readings, return flows and allowance, and the earlier tests stay as they were. A practice goes in the same way.
+- The first screen then shows, in every tab. The next test opens on Valves, with the allowance at 1.7, and is real unless she taps **Practice run**.
 
 ## What the banner says
 
