@@ -24,6 +24,8 @@ pub type Change =
   | mark_still_shut(Valve)
   | finish
   | turn_page
+  // Another tab may save while the question is up, so this holds what she was asked about.
+  | scrap(asked_about: Notebook)
 
 // Returns false if the change isn't allowed just now. `shown` is what was on her screen, which
 // another tab may have overtaken. These claims also bind any change that's added later.
@@ -69,8 +71,12 @@ pub fn Notebook.apply(edit self, change: Change, shown: Notebook, now: Moment) -
   // No earlier test is ever changed or lost.
   claim every at, kept in old @earlier { @earlier.get(at) == kept }
 
-  // A test is put away only by turning the page, which keeps it if it was real and shut a valve.
-  claim if old @current.is_started() and not @current.is_started() { change == :turn_page }
+  // Unless it's scrapped, a test goes only by turning the page, which keeps it if it was real and
+  // shut a valve.
+  claim if old @current.is_started() and not @current.is_started() {
+    change is :turn_page | :scrap(_)
+  }
+
   claim if change == :turn_page { result == old (shown == self and @current.is_finished()) }
 
   claim if result
@@ -78,6 +84,18 @@ pub fn Notebook.apply(edit self, change: Change, shown: Notebook, now: Moment) -
       and old (@practice_leak is none and @current.closures.size > 0) {
     @earlier == old @earlier + [old @current]
   }
+
+  // Scrapping throws away the test that she was asked about, once every valve is open.
+  claim if change is :scrap(asked_about) {
+    result
+      == old (shown == self
+        and asked_about == self
+        and @current.is_started()
+        and tally.shut_count(@current) == 0)
+  }
+
+  claim if result and change is :scrap(_) { @current == Tally() and @practice_leak is none }
+  claim if change is :scrap(_) { @earlier == old @earlier }
 
   // What she enters is kept as she gave it, and nothing else changes the allowance.
   claim if shown == old self {
@@ -94,14 +112,17 @@ pub fn Notebook.apply(edit self, change: Change, shown: Notebook, now: Moment) -
     }
   }
 
-  claim @current.allowance == old @current.allowance or change is :set_allowance(_) | :turn_page
+  claim @current.allowance == old @current.allowance
+    or change is :set_allowance(_) | :turn_page | :scrap(_)
 
-  // A reading stays until she corrects it, takes back its valve or puts the finished test away.
+  // A reading stays until she corrects it, takes back its valve, puts the finished test away or
+  // scraps the test.
   claim every index, reading in old @current.readings {
     @current.readings.get(index) == reading or match change {
       :correct(corrected, _) => index == corrected
       :take_back(_) => index == old @current.closures.size
       :turn_page => old @current.is_finished()
+      :scrap(_) => true
       else => false
     }
   }
@@ -132,13 +153,14 @@ pub fn Notebook.apply(edit self, change: Change, shown: Notebook, now: Moment) -
   }
 
   // It stays until she corrects it, a valve that joins the count discards it, or its test is put
-  // away.
+  // away or scrapped.
   claim every index, flow in old @current.return_flows {
     @current.return_flows.get(index) == flow or match change {
       :correct_return(corrected, _) => index == corrected
       :mark_still_shut(valve) => not tally.was_shut_for(old @current, index, valve)
       :shut(_) => index == 0
       :turn_page => old @current.is_finished()
+      :scrap(_) => true
       else => false
     }
   }
@@ -163,6 +185,7 @@ pub fn Notebook.apply(edit self, change: Change, shown: Notebook, now: Moment) -
     :mark_still_shut(valve) => @current.mark_still_shut(valve)
     :finish => @current.is_started() and @current.finish(now)
     :turn_page => @turn_page()
+    :scrap(asked_about) => asked_about == self and @scrap()
   }
 }
 
@@ -194,6 +217,22 @@ fn Notebook.turn_page(edit self) -> Bool {
 
   if not @current.is_finished() { return false }
   if @practice_leak is none and not @current.closures.is_empty() { @earlier.push(@current) }
+  @current = Tally()
+  @practice_leak = none
+  true
+}
+
+// Throws the test away, finished or not, and begins a blank one.
+fn Notebook.scrap(edit self) -> Bool {
+  claim result == old (@current.is_started() and tally.shut_count(@current) == 0)
+  claim if result {
+    @current == Tally() and @practice_leak is none and @earlier == old @earlier
+  } else {
+    identical(self, old self)
+  }
+
+  // A blank test would count 0 while a street is still dry.
+  if not @current.is_started() or not @current.shut_valves().is_empty() { return false }
   @current = Tally()
   @practice_leak = none
   true
