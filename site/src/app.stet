@@ -23,7 +23,8 @@ const config = site.Config { base: "./", offline: site.Offline {} }
 // claims of `Notebook.apply`.
 claim never uses Storage except [Storage.get, state.save]
 
-// Unless she's reopening, a valve leaves the count only once she has said that it's open.
+// Unless she's reopening, a valve leaves the count only once she has said that it's open. No test
+// is scrapped until she has said so.
 claim before state.save(change) {
   match change {
     :take_back(valve) =>
@@ -32,6 +33,7 @@ claim before state.save(change) {
       or dialog.confirm("Have you reopened valve {valve}?", accept: "It's open") returned true
     :mark_still_shut(valve) =>
       dialog.confirm("Is valve {valve} still shut?", accept: "Still shut") returned true
+    :scrap(_) => dialog.confirm("Scrap this test?", accept: "Scrap it") returned true
     else => true
   }
 }
@@ -53,6 +55,13 @@ live has_room_for_map = state.keypad is none and @screen == :valves
 fn press_on_map(valve: Valve) {
   @screen = :valves
   if state.shut_valves.has(valve) { state.ask_if_reopened(valve) } else { state.press_valve(valve) }
+}
+
+// A test is scrapped from Readings, and perhaps by another tab.
+task open_each_test_on_valves {
+  run while state.stage == :unstarted
+
+  @screen = :valves
 }
 
 task show_each_screen_from_its_top {

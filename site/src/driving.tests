@@ -18,6 +18,10 @@ pub fn enter(tab: BrowserTab, flow: Str) {
   tap(tab, "Save reading")
 }
 
+pub fn enter_the_call(tab: BrowserTab) {
+  enter(tab, shown(tab, ".radio")[0].replace("Sam calls: “I've got ", "").replace("”", ""))
+}
+
 pub fn step(tab: BrowserTab, valve: Int, flow: Str) {
   tap_valve(tab, valve)
   enter(tab, flow)
@@ -48,11 +52,25 @@ pub fn open_short_night() -> BrowserTab {
   tab
 }
 
-// Both drops come back.
-pub fn finish_short_night() -> BrowserTab {
-  tab = open_short_night()
+// Plays from the keypad of the starting flow until every valve is open. Both drops come back.
+pub fn play_short_night(tab: BrowserTab) {
+  enter(tab, "2.69")
+  step(tab, 1, "2.45")
+  step(tab, 2, "1")
+  tap(tab, "Start reopening")
   step(tab, 2, "2.43")
   step(tab, 1, "2.68")
+}
+
+pub fn walk_back_short_night() -> BrowserTab {
+  tab = open_tab("/")
+  tap(tab, "Start the test")
+  play_short_night(tab)
+  tab
+}
+
+pub fn finish_short_night() -> BrowserTab {
+  tab = walk_back_short_night()
   tab.reload()
   tap(tab, "Finish the test")
   tab
@@ -67,4 +85,14 @@ pub fn reopen_and_finish(tab: BrowserTab, valves: [Int]) {
   tap(tab, "Start reopening")
   for valve in valves { reopen_and_skip(tab, valve) }
   tap(tab, "Finish the test")
+}
+
+pub fn ask_to_scrap(tab: BrowserTab) {
+  tap(tab, "Readings")
+  tap(tab, "Scrap this test")
+}
+
+pub fn scrap(tab: BrowserTab) {
+  ask_to_scrap(tab)
+  tap(tab, "Scrap it")
 }

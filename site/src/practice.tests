@@ -1,7 +1,7 @@
 import json
-import test_tabs { BrowserTab, open_tab }
+import test_tabs { open_tab }
 import ./advice
-import ./driving { enter, reopen_and_finish, shown, tap, tap_valve }
+import ./driving { enter_the_call, reopen_and_finish, shown, tap, tap_valve }
 import ./examples { stepped }
 import ./notebook { Notebook }
 import ./tally { Reading }
@@ -20,10 +20,6 @@ test "wherever the leak is, she's sent there as soon as it's cut off, and never 
       }
     }
   }
-}
-
-fn enter_the_call(tab: BrowserTab) {
-  enter(tab, shown(tab, ".radio")[0].replace("Sam calls: “I've got ", "").replace("”", ""))
 }
 
 test "a practice run finds its hidden leak, and isn't kept" with test_tabs {

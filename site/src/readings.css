@@ -30,3 +30,6 @@ button.reading:not(:last-child) { border-end-start-radius: 0; border-end-end-rad
 button.big.return-flow { width: 100%; border-start-start-radius: 0; border-start-end-radius: 0; background: var(--surface); }
 .return-flow strong { margin-inline-start: auto; font-size: 1.5rem; }
 .return-flow :global(svg) { color: var(--quiet); }
+
+/* It stands apart, so that a glove doesn't catch it from the button above. */
+.scrap { display: grid; gap: 0.5rem; margin-top: auto; padding-top: 1rem; text-align: center; }

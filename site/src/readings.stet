@@ -19,6 +19,7 @@ pub view Readings() {
         "Take back valve {latest.valve}"
       </button>
     }
+    <Scrap/>
   </section>
 }
 
@@ -64,4 +65,17 @@ view ReturnFlow(index: Size) {
     <span>"{words.return_name(index)} "</span>
     <strong>"{flow}"</strong>
   </button>
+}
+
+view Scrap() {
+  live is_any_shut = not state.shut_valves.is_empty()
+
+  <div class="scrap">
+    if @is_any_shut {
+      <p class="quiet">"Reopen every valve before you scrap this test."</p>
+    }
+    <button class="big" disabled={@is_any_shut} on.click={state.ask_to_scrap()}>
+      "Scrap this test"
+    </button>
+  </div>
 }

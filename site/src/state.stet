@@ -169,9 +169,15 @@ pub fn begin_new_test() {
   if save(:turn_page) { reset_screen() }
 }
 
-fn ask(question: Str, detail: Str, yes: Str, no: Str) -> Bool {
+fn ask(question: Str, detail: Str, yes: Str, no: Str, is_destructive: Bool = false) -> Bool {
   settle()
-  answer = await dialog.confirm(question, detail: detail, accept: yes, decline: no)
+  answer = await dialog.confirm(
+    question,
+    detail: detail,
+    accept: yes,
+    decline: no,
+    is_destructive: is_destructive,
+  )
   settle()
   answer
 }
@@ -222,5 +228,15 @@ pub action ask_to_take_back(valve: Valve) {
   if await ask("Take back valve {valve}?", detail, "It's open", "Keep it") {
     _ = save(:take_back(valve))
     close_keypad()
+  }
+}
+
+pub action ask_to_scrap() {
+  skip if running
+
+  asked_about = @saved.value
+  detail = "Its readings will be gone for good, and there'll be no report."
+  if await ask("Scrap this test?", detail, "Scrap it", "Keep it", is_destructive: true) {
+    if save(:scrap(asked_about)) { reset_screen() }
   }
 }
