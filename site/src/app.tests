@@ -3,8 +3,8 @@ import test_tabs { BrowserTab, css, open_tab, wait }
 import ./advice
 import ./district { Valve }
 import ./driving {
-  enter, key_in, open_short_night, open_with, reopen_and_finish, shown, shut_count, step, tap,
-  tap_valve,
+  ask_to_scrap, enter, key_in, open_short_night, open_with, reopen_and_finish, scrap, shown,
+  shut_count, step, tap, tap_valve,
 }
 import ./examples { finished, short_night, stepped, two_am, walked_back }
 import ./notebook { Notebook }
@@ -190,6 +190,44 @@ test "a stale tab whose reopening is refused asks for no return flow" {
   expect shut_count(tab) == "1" and tab.is_visible(overtaken) and not tab.is_visible("Skip")
 }
 
+test "a stale tab doesn't scrap a test that she hasn't seen" {
+  tab = open_with(["4.2"])
+  ask_to_scrap(tab)
+  save_unheard(tab, each(stepped(9.20, []), stepped(4.20, [(1, 4.10)])))
+  saved = tab.stored(:unsent, "step-test")
+  tap(tab, "Scrap it")
+  expect tab.is_visible(overtaken) and tab.stored(:unsent, "step-test") == saved
+}
+
+test "a question that was left up doesn't scrap the test that another tab has begun since" {
+  first = open_with(["4.2"])
+  ask_to_scrap(first)
+  second = open_tab("/")
+  scrap(second)
+  tap(second, "Start the test")
+  enter(second, "9.2")
+  tap(first, "Scrap it")
+  tap(second, "Readings")
+  expect first.is_visible(overtaken) and shown(second, ".reading strong") == ["9.20"]
+}
+
+test "a valve that another tab shuts while the question is up stays in the count" {
+  first = open_with(["4.2"])
+  ask_to_scrap(first)
+  tap_valve(open_tab("/"), 1)
+  tap(first, "Scrap it")
+  expect first.is_visible(overtaken) and shut_count(first) == "1"
+}
+
+test "once another tab has scrapped the test, the next one opens on Valves here too" {
+  first = open_with(["4.2"])
+  tap(first, "Ranking")
+  scrap(open_tab("/"))
+  tap(first, "Start the test")
+  enter(first, "4")
+  expect first.is_visible("Tap the valve you've just shut")
+}
+
 const unsaved = "This phone can't save. Write down the shut valves."
 
 test "valves are still counted when the phone's storage is full, and she's warned throughout" {
@@ -242,6 +280,15 @@ test "once there's room, the next change saves all that was missed, and the warn
   expect shut_count(tab) == "3"
 }
 
+test "she's warned if the phone can't save that a test was scrapped" {
+  tab = open_with(["4.2"])
+  tab.set_storage_full(true)
+  scrap(tab)
+  expect tab.is_visible("Start the test") and tab.is_visible(unsaved)
+  tab.reload()
+  expect tab.browser_messages().has("Leave site?")
+}
+
 test "a saved test that can't be read doesn't pass for one with no valve shut" {
   tab = open_with(["4.2", "4.1"])
   tab.store(:unsent, "step-test", "damaged")
@@ -264,6 +311,17 @@ test "the count is unknown after a damaged save, until she says that every valve
   tap(tab, start)
   tap(tab, "All open")
   enter(tab, "4")
+  expect shown(tab, ".count, .supply span") == ["0 valves shut", "Every home has water"]
+}
+
+test "scrapping the test that replaced a damaged save leaves the count known" {
+  tab = open_tab("/")
+  tab.store(:unsent, "step-test", "damaged")
+  tab.reload()
+  tap(tab, "Start the test")
+  tap(tab, "All open")
+  enter(tab, "4")
+  scrap(tab)
   expect shown(tab, ".count, .supply span") == ["0 valves shut", "Every home has water"]
 }
 

@@ -3,7 +3,7 @@ import json
 import test_tabs { BrowserTab, css, open_tab, wait }
 import ./driving {
   enter, key_in, open_whole_night, open_with, reopen_and_finish, shown, shut_count, step, tap,
-  tap_valve,
+  tap_valve, walk_back_short_night,
 }
 import ./examples { troubled_night }
 import ./notebook { Notebook }
@@ -198,8 +198,8 @@ test "the warning of a full store is in sight, and leaves the keypad where it wa
   expect tab.bounding_box("Save reading") == save
 }
 
-fn bounce_on(tab: BrowserTab, target: Str) {
-  tab.point_at(target, 40.0, 20.0)
+fn bounce_on(tab: BrowserTab, target: Str, x: F64 = 40.0, y: F64 = 20.0) {
+  tab.point_at(target, x, y)
   for _ in 0..2 {
     tab.pointer_down()
     tab.pointer_up()
@@ -235,4 +235,35 @@ test "a glove that bounces on a valve that's refused gets one notice" {
   expect tab.is_visible("Open valve 8 again")
   bounce_on(tab, "It's open")
   expect tab.count(css("dialog")) == 0 and tab.is_visible("Start the test")
+}
+
+test "a glove reaches 'Scrap this test' on a small phone, and its bounce doesn't answer" {
+  set_time_limit(120s)
+  tab = walk_back_short_night()
+  tab.resize(360, 640)
+  tap(tab, "Readings")
+  tab.scroll_by(css("header"), 0.0, 2000.0)
+  check_screen(tab)
+  button = tab.bounding_box("Scrap this test")
+  expect tab.bounding_box(css("header")).height <= button.y
+  expect button.y + button.height <= tab.bounding_box(css(".tab-bar")).y < 640.0
+
+  // Each answer comes up under one of these points.
+  for (x, answer) in [(90.0, "Keep it"), (250.0, "Scrap it")] {
+    bounce_on(tab, "Scrap this test", x: x, y: 50.0)
+    expect tab.is_visible("Scrap this test?")
+    check_screen(tab)
+    under = tab.bounding_box(answer)
+    expect under.x < button.x + x < under.x + under.width
+    expect under.y < button.y + 50.0 < under.y + under.height
+
+    // Nor does a bounce on the answer press what comes up behind it.
+    bounce_on(tab, answer, y: if answer == "Keep it" { 10.0 } else { 50.0 })
+    expect tab.count(css("dialog")) == 0
+  }
+
+  expect tab.is_visible("Start the test")
+  tab.reload()
+  wait(2s)
+  expect tab.is_visible("Start the test")
 }
