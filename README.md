@@ -75,6 +75,7 @@ The map, the chart and Ranking mark a street only while she's told to listen on 
 - If two tabs save within a few milliseconds, one change may be lost. A tab that couldn't save keeps its own count, and its warning, once another tab has saved.
 - A question warns only of the return flows that its tab knew of when it asked. The valve is counted even if that discards one that another tab has saved since.
 - On a small phone, a long banner pushes the buttons that are below the valves out of sight, so she scrolls to them.
+- If the phone can't save when a test is scrapped, a reload brings the test back. She has the usual warning, and the browser asks first.
 - If the browser's data is cleared, the count is 0 with no warning.
 - A damaged save takes the earlier tests off the page too, since they're in the same save.
 
@@ -115,11 +116,13 @@ Of the ranking and the advice (scores.stet, advice.stet and words.stet):
 Of every tap, even on a button that's added later (app.stet and notebook.stet):
 
 - A valve is taken back, or marked still shut, only after she has confirmed a question that names it. The same goes for reopening one, unless the page is at its reopening stage.
-- Nothing else takes a valve out of the count. A reading stays until it's corrected, its valve is taken back, or its finished test is put away.
+- Nothing else takes a valve out of the count. A reading stays until it's corrected, its valve is taken back, its finished test is put away, or its test is scrapped.
 - On a screen that's up to date, a reading or a return flow that's due, a correction and an allowance are kept as she gave them. Nothing else changes a test's allowance.
-- A return flow is kept only with the reading that had exactly the same valves shut. It stays until it's corrected, a valve that joins the count discards it, or its finished test is put away.
+- A return flow is kept only with the reading that had exactly the same valves shut. It stays until it's corrected, a valve that joins the count discards it, its finished test is put away, or its test is scrapped.
 - If another tab has overtaken her screen, a tap can add a valve to the count, and is otherwise refused.
-- A new test begins only once this one has finished. That keeps the finished test, unless it was a practice or shut no valve.
+- A new test begins only once this one has finished or is scrapped. Putting a finished test away keeps it, unless it was a practice or shut no valve.
+- No test is scrapped until she has answered "Scrap it". It's then scrapped exactly if it has a starting flow, no valve is shut, and what's saved is what she was asked about. Noting what was saved as the question opens is only tested.
+- Scrapping leaves a blank test that isn't a practice, and never changes, adds or removes an earlier test.
 - No earlier test is changed or lost, and a real test never turns into a practice.
 
 ### Where the proofs stop
@@ -136,6 +139,7 @@ Of every tap, even on a button that's added later (app.stet and notebook.stet):
 ### Only tested
 
 - When a reading or the next valve is due, which change each button asks for, the questions before a valve out of turn and after a damaged save, the notice to open a valve again, and that a tap that's refused says so.
+- Where **Scrap this test** is and when it's disabled, that the first screen follows it, and that the next test opens on Valves.
 - That the keypad opens for a return flow, that skipping changes nothing, and the questions' warnings of what would be discarded.
 - That the district's routes form a tree, and that a practice's leak is found on any stretch, and is confirmed behind any valve.
 - All that's drawn: the count, the banner and its warnings, the name of a row of several streets, the lists, the map, the chart and the report, and that a figure below zero has a minus sign.
