@@ -91,7 +91,7 @@ Of readings and valves (site/src/tally.stet and scores.stet):
 - Shutting a valve, reopening one, marking one still shut and finishing leave the scores, the readings, the allowance and the order of the steps as they were.
 - Once there's a starting flow, a valve that's new to the test is never refused, and a reading is taken only when just one valve has been shut since the last.
 - A valve is in the count from when it's marked shut until it's marked reopened or taken back, and is never in it twice. Any shut valve can be marked reopened at any time.
-- A test that's under way can finish exactly when no valve is shut. A finished test leaves every stretch with water.
+- A test that's under way can finish exactly when no valve is shut. In a finished test, every valve that was marked shut is marked reopened.
 
 Of return flows (tally.stet, scores.stet and way_back.stet):
 
@@ -99,12 +99,12 @@ Of return flows (tally.stet, scores.stet and way_back.stet):
 - Taking or correcting one changes no valve, reading or loss, and leaves the ranking as it was. Whether she can reopen a valve or finish never depends on one.
 - Marking a valve still shut, or shutting a new one, discards just the return flows that "On the way back" names.
 - The return loss, when there is one, and which rows are doubtful, are as it describes.
-- The valves to warn of are those of the doubtful rows, in number order, and the closing flow is off exactly when it's 200 L/h or more from the start. Putting those in the banner is only tested.
+- The valves to warn of are those of the doubtful rows, in number order. The closing flow calls for a warning exactly when it's 200 L/h or more from the start. Putting those warnings in the banner is only tested.
 
 Of the ranking and the advice (scores.stet, advice.stet and words.stet):
 
 - A drop is scored to every stretch that its valve cut off, and never to one that was already dry or that the valve doesn't feed. The latest reading goes to all the rest.
-- The allowance for homes, the loss and the loss per km are the figures that "How it scores" describes.
+- The allowance for homes, the loss and the loss per km are the figures that "How it scores" describes, with each row's allowance rounded to a whole L/h. That the allowance starts at 1.7 is only tested.
 - Once there's a starting flow, each stretch is ranked exactly once. The ranking follows loss per km, with ties in the order that they were cut off.
 - Once a valve has its reading, the headline is "No sign of a leak" exactly when no row of the ranking has a loss and the flow didn't fall at a dry valve. The allowances then cover the whole starting flow.
 - Once a valve has its reading, the banner gives the first of its six rules that applies, and picks the valve or the rows that the rule names. Putting those into the detail's words is only tested, and so is the choice between "still ahead" and "wasn't reached".
@@ -115,22 +115,24 @@ Of the ranking and the advice (scores.stet, advice.stet and words.stet):
 
 Of every tap, even on a button that's added later (app.stet and notebook.stet):
 
-- A valve is taken back, or marked still shut, only after she has confirmed a question that names it. The same goes for reopening one, unless the page is at its reopening stage.
+- A valve is taken back, or marked still shut, only after she has confirmed a question that names it. The same goes for marking one reopened, unless she has already begun reopening.
 - Nothing else takes a valve out of the count. A reading stays until it's corrected, its valve is taken back, its finished test is put away, or its test is scrapped.
 - On a screen that's up to date, a reading or a return flow that's due, a correction and an allowance are kept as she gave them. Nothing else changes a test's allowance.
 - A return flow is kept only with the reading that had exactly the same valves shut. It stays until it's corrected, a valve that joins the count discards it, its finished test is put away, or its test is scrapped.
-- If another tab has overtaken her screen, a tap can add a valve to the count, and is otherwise refused.
-- A new test begins only once this one has finished or is scrapped. Putting a finished test away keeps it, unless it was a practice or shut no valve.
-- No test is scrapped until she has answered "Scrap it". It's then scrapped exactly if it has a starting flow, no valve is shut, and what's saved is what she was asked about. Noting what was saved as the question opens is only tested.
+- If another tab has changed the test since her screen showed it, a tap can add a valve to the count, and is otherwise refused. That isn't proved of a question that was already up, except "Scrap this test?". Her answer to any other can be applied to the changed test, which is a bug (REVIEWS.md).
+- A new test begins only once this one has finished or is scrapped. Putting a finished test away with **New test** keeps it, unless it was a practice or shut no valve.
+- No test is scrapped until she has answered "Scrap it". It's then scrapped exactly if it has a starting flow, no valve is shut, and it's still the test that she was asked about, unchanged. That the question remembers the right test is only tested.
 - Scrapping leaves a blank test that isn't a practice, and never changes, adds or removes an earlier test.
-- No earlier test is changed or lost, and a real test never turns into a practice.
+- No earlier test is changed or lost, and a real test that has its starting flow never turns into a practice.
 
 ### Where the proofs stop
 
 - They take the district's table of lengths, homes and routes as given, and say nothing of a call that panics.
 - The claims on taps rely on Stet's experimental model of a page, and on two small functions in state.stet that are only tested. `save` passes a change, and what her screen showed, to `Notebook.apply`, and the compiler checks that nothing else writes to the store. `is_reopening` reads the stage.
-- They know only the valves that she has tapped. The claims on taps don't cover the times in the valve log.
-- They don't cover what the browser keeps, or what's drawn.
+- They know only the valves that she has tapped, and not which are really shut. The claims on taps don't cover the times in the valve log.
+- They begin with the figure that the keypad hands over. Turning her keys into that figure is only tested.
+- They don't cover what the browser keeps. "Kept", "stays" and "never lost" mean that no tap removes it. A full, cleared or damaged store can still lose a valve, a reading or the earlier tests, or undo a scrap, as "Limits" says.
+- They don't cover what's drawn.
 
 ### Checked as the page runs
 
