@@ -38,3 +38,38 @@ README.md doesn't name these, and I don't count them as bugs:
 - **"Still ahead" or "wasn't reached"?** Start with 2.69, valve 1 gives 2.45, and shut valves 2 and 3 with no reading. README.md says that this ends the readings, which would make the headline "The worst wasn't reached". The page says "The worst is still ahead". That seems fair, since she can take valve 3 back, so it may be README.md that should change.
 
 These limits, which you've already accepted, are as README.md gives them: cleared data counts 0, a bounce on a digit types it twice, and two tabs that save at once can lose a valve. A reload also dismisses "Open valve 5 again", as it says.
+
+## 2027-01-08, of 70e5d51
+
+This review looked where the one above didn't. The code is the same, so that review's bug is still open. I played the built page in Chromium, and not on a real phone.
+
+- **What's drawn.** For 400 random saved nights, the map, the chart, the valves' flags, the homes without water and the tables of the copied report all matched a separate model.
+- **The phone.** I tried a stalled connection, a failing host, a subfolder, plain HTTP, blocked storage, the Back button, a frozen tab, a clock that goes back, and a new build in mid-test with the old one still open. The page held its screen lock while a valve was shut, took it again after being hidden or reloaded, and let go at 0.
+- **Hands and screens.** I compared one tap with two on 83 buttons across 16 states, at two sizes. I also tried a long press, a keyboard, a held Enter, text at 150%, and windows from 320 wide to sideways.
+
+I found two bugs. Neither loses anything that's saved.
+
+### Bug: on a weak signal, the page doesn't open if its address ends in index.html
+
+1. Serve the built site, and open it at `/index.html`. Start with 2.69, and valve 1 gives 2.45. Wait five seconds and reload, so that the page has its offline copy.
+2. Make the server take connections and not answer, as on one bar of signal.
+3. Reload, or leave the page and open that address again.
+
+**The right answer** is the saved page, with "1 valve shut", in a few seconds. The page is meant to open in a street with no signal, and it's her only record of what's shut. The same steps at `/` take 3 seconds.
+
+**What it did.** The reload hadn't finished after 130 seconds, and a fresh visit had shown nothing after 200, when I stopped waiting. If the server answers 503 instead, she gets its error page, where `/` shows the tally. With connections dropped outright, both addresses open, so a trial with no signal at all wouldn't show this.
+
+### Bug: a wobble at one dry valve hides a large fall at another
+
+Start with 5.00. Valve 3 gives 2.00, valve 1 gives 1.99, and valve 2 gives 0.80. Valves 1 and 2 were both dry already.
+
+**The right answer** has a warning that names valve 2, where 1,190 L/h stopped. README.md says of a dry valve that "the banner warns if the flow moved", and that fall is in no row of the ranking. If valve 1 gives 2.00 instead, the banner does name valve 2.
+
+**What it did.** Under "Listen on Beacon Hill and 2 beyond it", the only warning is "The flow moved at valve 1, which should have been dry." That's the valve that moved by 10 L/h, which she'd take for meter noise. Nothing warns of valve 2. It's the same if valve 1 gives 2.01, and the report of that night also warns only of valve 1.
+
+### For the owner to decide
+
+- **The valve log has no dates.** Shut valve 1 at 1:00 AM on 8 January, and finish. The next night, mark it still shut, and reopen it at 1:10 AM. The report says "Valve 1: shut 1:00 AM, reopened 1:10 AM", under 8 January, so a day without water reads as ten minutes.
+- **"Have you shut valve 5?" can go unanswered.** Escape or a reload dismisses it, and the page says "Every home has water" with no notice. README.md gives this limit only for "Open valve 5 again".
+- **A bounce on the allowance moves it twice,** from 1.7 to 1.9. README.md gives this limit only for digits.
+- **At a desk, Enter can type a digit.** Click the keypad's 2, type ".4", and press Enter. The figure becomes 2.42, and isn't saved. After a click on the map's background, typing does nothing.
