@@ -3,8 +3,8 @@ import test_tabs { BrowserTab, css, open_tab, wait }
 import ./advice
 import ./district { Valve }
 import ./driving {
-  ask_to_scrap, enter, key_in, open_short_night, open_with, reopen_and_finish, scrap, shown,
-  shut_count, step, tap, tap_valve,
+  ask_to_scrap, enter, key_in, open_short_night, open_with, overtaken, reopen_and_finish, scrap,
+  shown, shut_count, step, tap, tap_valve,
 }
 import ./examples { finished, short_night, stepped, two_am, walked_back }
 import ./notebook { Notebook }
@@ -102,8 +102,6 @@ test "a stale tab says that a valve isn't counted if its test has been put away"
   tap_valve(tab, 2)
   expect tab.is_visible("Valve 2 isn't counted as shut. Another tab has changed the test.")
 }
-
-const overtaken = "That wasn't saved. Another tab has changed the test."
 
 test "a stale tab's reading isn't scored to another valve, or dropped without a word" {
   tab = open_with(["4.2"])

@@ -1,6 +1,8 @@
 // Steps that the page tests share.
 import test_tabs { BrowserTab, css, open_tab, wait }
 
+pub const overtaken = "That wasn't saved. Another tab has changed the test."
+
 // Taps, and then pauses as a person would.
 pub fn tap(tab: BrowserTab, target: Str) {
   tab.click(target)
