@@ -8,6 +8,7 @@ import ./counter { Counter }
 import ./district { Valve }
 import ./district_map { DistrictMap }
 import ./keypad { Keypad }
+import ./notebook { Notebook }
 import ./ranking { Ranking }
 import ./readings { Readings }
 import ./report { Report }
@@ -19,7 +20,7 @@ import ./welcome { Welcome }
 // There may be no signal in the street.
 const config = site.Config { base: "./", offline: site.Offline {} }
 
-// These two bind every tap, even on a button that's added later. The first leaves no way round the
+// These three bind every tap, even on a button that's added later. The first leaves no way round the
 // claims of `Notebook.apply`.
 claim never uses Storage except [Storage.get, state.save]
 
@@ -36,6 +37,21 @@ claim before state.save(change) {
     :scrap(_) => dialog.confirm("Scrap this test?", accept: "Scrap it") returned true
     else => true
   }
+}
+
+// Unless it puts a valve in the count, her answer is about the notebook as it stood when she was
+// asked. `Notebook.apply` refuses it if that has changed.
+claim before state.save(change, asked_about) {
+  match change {
+    :take_back(_) | :scrap(_) => is_from_a_question(asked_about)
+    :reopen(_) => state.is_reopening returned true or is_from_a_question(asked_about)
+    :set_practice(_) => state.is_count_known returned true or is_from_a_question(asked_about)
+    else => true
+  }
+}
+
+spec fn is_from_a_question(asked_about: Notebook?) -> Bool {
+  asked_about is not none and state.ask returned asked_about
 }
 
 table Screen | label: Str {

@@ -1,9 +1,13 @@
 // A question that's left up in one tab, while another tab carries on.
-import test_tabs { open_tab }
+import json
+import test_tabs { BrowserTab, css, open_tab, wait }
+import ./district
 import ./driving {
   enter, open_with, overtaken, reopen_and_finish, reopen_and_skip, shown, shut_count, step, tap,
   tap_valve,
 }
+import ./examples { finished, short_night, stepped, walked_back }
+import ./notebook { Notebook }
 
 with test_tabs
 
@@ -75,4 +79,75 @@ test "she can answer afresh after a refusal, and an old question still counts a 
   for tab in [first, second] {
     expect shut_count(tab) == "1" and shown(tab, ".valve.shut strong") == ["5"]
   }
+}
+
+fn store(tab: BrowserTab, book: Notebook, is_heard: Bool = true) {
+  tab.store(:unsent, "step-test", json.encode(book), is_heard: is_heard)
+  wait(1s)
+}
+
+// Each way to a question whose answer puts no valve in the count.
+type Question = wrong_valve | take_back | reopened | reopened_on_map | scrap | start | practice
+
+// Brings up the question, and returns the answer that goes ahead.
+fn ask(tab: BrowserTab, question: Question) -> Text {
+  match question {
+    :scrap => store(tab, Notebook { current: stepped(4.20, []) })
+    :start | :practice => tab.store(:unsent, "step-test", "damaged")
+    else => store(tab, Notebook { current: short_night() })
+  }
+
+  tab.reload()
+  taps: List<Text> = match question {
+    :wrong_valve => [css("#valve-3"), "Wrong valve"]
+    :take_back => ["Readings", "Take back valve 2"]
+    :reopened => [css("#valve-2")]
+    :reopened_on_map => [css(".marker", text: "2")]
+    :scrap => ["Readings", "Scrap this test"]
+    :start => ["Start the test"]
+    :practice => ["Practice run"]
+  }
+
+  for target in taps { tap(tab, target) }
+  match question {
+    :scrap => "Scrap it"
+    :start | :practice => "All open"
+    else => "It's open"
+  }
+}
+
+test "whatever another tab has saved since a question appeared, the answer changes nothing" {
+  set_time_limit(120s)
+  tab = open_tab("/")
+  answer = ask(tab, each(Question.all))
+  since = each(
+    Notebook { current: stepped(2.69, [(1, 2.45), (2, 1.01)]) },
+    Notebook { current: stepped(2.69, [(1, 2.45), (2, 1.00), (3, 0.90)]) },
+    Notebook { current: stepped(9.20, []), practice_leak: district.stretch_behind(3) },
+    Notebook { earlier: [finished(2.69, [(1, 2.45)], [])] },
+  )
+  store(tab, since, is_heard: each(true, false))
+  tap(tab, answer)
+  expect tab.stored(:unsent, "step-test") == json.encode(since)
+  expect tab.is_visible(overtaken) and not tab.is_visible("Save reading")
+}
+
+test "another tab that only looks doesn't get an answer refused" {
+  tab = open_tab("/")
+  answer = ask(tab, each(Question.all))
+  saved = tab.stored(:unsent, "step-test")
+  open_tab("/").reload()
+  tap(tab, answer)
+  expect shown(tab, ".toast").is_empty()
+  expect tab.stored(:unsent, "step-test") != saved or tab.is_visible("Save reading")
+}
+
+test "a valve that she says is shut is counted, whatever another tab has saved since" {
+  (valve, answer) = each((2, "Still shut"), (5, "It's shut"))
+  tab = open_tab("/")
+  store(tab, Notebook { current: walked_back(short_night(), [none]) })
+  tap_valve(tab, valve)
+  store(tab, Notebook { current: finished(9.20, [(2, 3.00)], []) }, is_heard: each(true, false))
+  tap(tab, answer)
+  expect shown(tab, ".valve.shut strong") == ["{valve}"] and shown(tab, ".toast").is_empty()
 }

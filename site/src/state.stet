@@ -74,10 +74,10 @@ fn reset_screen() {
 }
 
 // Nothing else may write to the store. The screen offers only changes that are allowed, so if one
-// is refused, the saved test has moved on.
-fn save(change: Change) -> Bool {
+// is refused, the saved test has moved on. An answer passes what `ask` returned.
+fn save(change: Change, asked_about: Notebook? = none) -> Bool {
   now = Clock.now()
-  shown = @saved.value
+  shown = asked_about else @saved.value
   if @saved.change(it => it.apply(change, shown, now)) { return true }
 
   reason = "Another tab has changed the test."
@@ -100,9 +100,9 @@ pub fn start_practice() {
 action start(leak: Stretch?) {
   skip if running
 
-  if @is_count_lost {
+  if not is_count_known() {
     detail = "The damaged test may have left some shut. Starting replaces it, and counts from 0."
-    if not await ask("Is every valve open?", detail, "All open", "Not checked") { return }
+    _ = await ask("Is every valve open?", detail, "All open", "Not checked") else return
   }
 
   if save(:set_practice(leak)) { open_keypad(:reading(0)) }
@@ -135,8 +135,10 @@ pub fn press_valve(valve: Valve) {
   }
 }
 
-// This is a function so that the claim in app.stet can ask what it returned.
+// These two are functions so that the claims in app.stet can ask what they returned.
 fn is_reopening() -> Bool { @stage == :reopening }
+
+fn is_count_known() -> Bool { not @is_count_lost }
 
 fn refuse(valve: Valve, reason: Str) {
   toasts.show("Valve {valve} isn't counted as shut. {reason}")
@@ -169,7 +171,11 @@ pub fn begin_new_test() {
   if save(:turn_page) { reset_screen() }
 }
 
-fn ask(question: Str, detail: Str, yes: Str, no: Str, is_destructive: Bool = false) -> Bool {
+// If she says yes, this returns the notebook that she was asked about. Another tab may have saved
+// since, and the screen behind a question keeps up with it.
+fn ask(question: Str, detail: Str, yes: Str, no: Str, is_destructive: Bool = false) -> Notebook? {
+  claim result is none or result == old @saved.value
+
   settle()
   answer = await dialog.confirm(
     question,
@@ -179,7 +185,7 @@ fn ask(question: Str, detail: Str, yes: Str, no: Str, is_destructive: Bool = fal
     is_destructive: is_destructive,
   )
   settle()
-  answer
+  if answer { @saved.value } else { none }
 }
 
 fn warning_of_discards(valve: Valve) -> Text {
@@ -195,16 +201,15 @@ action ask_if_shut(valve: Valve, why_ask: Text) {
   skip if running
 
   detail = "{why_ask} If valve {valve} is shut, it joins the count.{warning_of_discards(valve)}"
-  if await ask("Have you shut valve {valve}?", detail, "It's shut", "It's open") { shut(valve) }
+  if await ask("Have you shut valve {valve}?", detail, "It's shut", "It's open") is not none { shut(valve) }
 }
 
 pub action ask_if_reopened(valve: Valve) {
   skip if running
 
   detail = "Once a valve is reopened, no more drops are scored."
-  if await ask("Have you reopened valve {valve}?", detail, "It's open", "Still shut") {
-    reopen(valve)
-  }
+  _ = await ask("Have you reopened valve {valve}?", detail, "It's open", "Still shut") else return
+  reopen(valve)
 }
 
 action ask_if_still_shut(valve: Valve) {
@@ -212,7 +217,7 @@ action ask_if_still_shut(valve: Valve) {
 
   detail = "It's marked as reopened. If that was a slip, it goes back in the count."
     + warning_of_discards(valve)
-  if await ask("Is valve {valve} still shut?", detail, "Still shut", "It's open") {
+  if await ask("Is valve {valve} still shut?", detail, "Still shut", "It's open") is not none {
     if save(:mark_still_shut(valve)) { choose_to_reopen(true) }
 
     // A wide window has the map beside the keypad, whose return flow may no longer apply.
@@ -225,10 +230,9 @@ pub action ask_to_take_back(valve: Valve) {
 
   detail =
     "Only do this if valve {valve} is open. It leaves the count, along with any reading for it."
-  if await ask("Take back valve {valve}?", detail, "It's open", "Keep it") {
-    _ = save(:take_back(valve))
-    close_keypad()
-  }
+  _ = await ask("Take back valve {valve}?", detail, "It's open", "Keep it") else return
+  _ = save(:take_back(valve))
+  close_keypad()
 }
 
 pub action ask_to_scrap() {
@@ -236,7 +240,7 @@ pub action ask_to_scrap() {
 
   asked_about = @saved.value
   detail = "Its readings will be gone for good, and there'll be no report."
-  if await ask("Scrap this test?", detail, "Scrap it", "Keep it", is_destructive: true) {
+  if await ask("Scrap this test?", detail, "Scrap it", "Keep it", is_destructive: true) is not none {
     if save(:scrap(asked_about)) { reset_screen() }
   }
 }
