@@ -46,9 +46,14 @@ Everything is saved on the phone as you go. If the phone can't save, a warning s
 
 - **Scrap this test** is at the foot of Readings, from the starting flow until the test is put away. The earlier tests have no such button.
 - While a valve is shut, the button is disabled, and a line above it says to reopen every valve first.
-- It asks first, and anything but **Scrap it** leaves the test as it was. The answer is about the test as it stood when she was asked, so it's refused if another tab has changed that since.
+- It asks first, and anything but **Scrap it** leaves the test as it was.
 - The test goes for good, with its readings, return flows and allowance, and the earlier tests stay as they were. A practice goes in the same way.
 - The first screen then shows, in every tab. The next test opens on Valves, with the allowance at 1.7, and is real unless she taps **Practice run**.
+
+## Questions and other tabs
+
+- An answer is about the test as it stood when the question appeared. If another tab has changed the test since, going ahead is refused with "That wasn't saved. Another tab has changed the test.", and no keypad opens. A test that has been put back exactly as it was counts as unchanged.
+- An answer that puts a valve in the count is the exception, and goes to the test as it now stands.
 
 ## What the banner says
 
@@ -113,22 +118,23 @@ Of the ranking and the advice (scores.stet, advice.stet and words.stet):
 - If any row loses 100 L/h or more, the headline is neither "No clear leak" nor "No sign of a leak".
 - If just one row loses 100 L/h or more, a valve has cut it off, it isn't doubtful, and no fall at a dry valve exceeds its loss, she's sent there.
 
-Of every tap, even on a button that's added later (app.stet and notebook.stet):
+Of every tap, even on a button that's added later (app.stet, state.stet and notebook.stet):
 
 - A valve is taken back, or marked still shut, only after she has confirmed a question that names it. The same goes for marking one reopened, unless she has already begun reopening.
 - Nothing else takes a valve out of the count. A reading stays until it's corrected, its valve is taken back, its finished test is put away, or its test is scrapped.
 - On a screen that's up to date, a reading or a return flow that's due, a correction and an allowance are kept as she gave them. Nothing else changes a test's allowance.
 - A return flow is kept only with the reading that had exactly the same valves shut. It stays until it's corrected, a valve that joins the count discards it, its finished test is put away, or its test is scrapped.
-- If another tab has changed the test since her screen showed it, a tap can add a valve to the count, and is otherwise refused. That isn't proved of a question that was already up, except "Scrap this test?". Her answer to any other can be applied to the changed test, which is a bug (REVIEWS.md).
+- If another tab has changed the test since her screen showed it, a tap can add a valve to the count, and is otherwise refused.
+- Her answer to "Take back valve 1?", "Have you reopened valve 1?", "Is every valve open?" or "Scrap this test?" is refused if the test has changed since the question appeared, whichever valve it names. That she's told so, and that no keypad opens, is only tested.
 - A new test begins only once this one has finished or is scrapped. Putting a finished test away with **New test** keeps it, unless it was a practice or shut no valve.
-- No test is scrapped until she has answered "Scrap it". It's then scrapped exactly if it has a starting flow, no valve is shut, and it's still the test that she was asked about, unchanged. That the question remembers the right test is only tested.
+- No test is scrapped until she has answered "Scrap it". It's then scrapped exactly if it has a starting flow, no valve is shut, and it's still the test that she was asked about, unchanged.
 - Scrapping leaves a blank test that isn't a practice, and never changes, adds or removes an earlier test.
 - No earlier test is changed or lost, and a real test that has its starting flow never turns into a practice.
 
 ### Where the proofs stop
 
 - They take the district's table of lengths, homes and routes as given, and say nothing of a call that panics.
-- The claims on taps rely on Stet's experimental model of a page, and on two small functions in state.stet that are only tested. `save` passes a change, and what her screen showed, to `Notebook.apply`, and the compiler checks that nothing else writes to the store. `is_reopening` reads the stage.
+- The claims on taps rely on Stet's experimental model of a page, and on three small functions in state.stet that are only tested. `save` passes a change, and what her screen showed or she was asked about, to `Notebook.apply`, and the compiler checks that nothing else writes to the store. `is_reopening` reads the stage, and `is_count_known` whether the save is damaged.
 - They know only the valves that she has tapped, and not which are really shut. The claims on taps don't cover the times in the valve log.
 - They begin with the figure that the keypad hands over. Turning her keys into that figure is only tested.
 - They don't cover what the browser keeps. "Kept", "stays" and "never lost" mean that no tap removes it. A full, cleared or damaged store can still lose a valve, a reading or the earlier tests, or undo a scrap, as "Limits" says.

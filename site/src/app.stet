@@ -20,8 +20,8 @@ import ./welcome { Welcome }
 // There may be no signal in the street.
 const config = site.Config { base: "./", offline: site.Offline {} }
 
-// These three bind every tap, even on a button that's added later. The first leaves no way round the
-// claims of `Notebook.apply`.
+// These three bind every tap, even on a button that's added later. The first leaves no way round
+// the claims of `Notebook.apply`.
 claim never uses Storage except [Storage.get, state.save]
 
 // Unless she's reopening, a valve leaves the count only once she has said that it's open. No test
@@ -34,7 +34,7 @@ claim before state.save(change) {
       or dialog.confirm("Have you reopened valve {valve}?", accept: "It's open") returned true
     :mark_still_shut(valve) =>
       dialog.confirm("Is valve {valve} still shut?", accept: "Still shut") returned true
-    :scrap(_) => dialog.confirm("Scrap this test?", accept: "Scrap it") returned true
+    :scrap => dialog.confirm("Scrap this test?", accept: "Scrap it") returned true
     else => true
   }
 }
@@ -43,7 +43,7 @@ claim before state.save(change) {
 // asked. `Notebook.apply` refuses it if that has changed.
 claim before state.save(change, asked_about) {
   match change {
-    :take_back(_) | :scrap(_) => is_from_a_question(asked_about)
+    :take_back(_) | :scrap => is_from_a_question(asked_about)
     :reopen(_) => state.is_reopening returned true or is_from_a_question(asked_about)
     :set_practice(_) => state.is_count_known returned true or is_from_a_question(asked_about)
     else => true

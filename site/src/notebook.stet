@@ -24,11 +24,11 @@ pub type Change =
   | mark_still_shut(Valve)
   | finish
   | turn_page
-  // Another tab may save while the question is up, so this holds what she was asked about.
-  | scrap(asked_about: Notebook)
+  | scrap
 
-// Returns false if the change isn't allowed just now. `shown` is what was on her screen, which
-// another tab may have overtaken. These claims also bind any change that's added later.
+// Returns false if the change isn't allowed just now. `shown` is what was on her screen when she
+// tapped or was asked, which another tab may have overtaken. These claims also bind any change
+// that's added later.
 pub fn Notebook.apply(edit self, change: Change, shown: Notebook, now: Moment) -> Bool {
   claim result or identical(self, old self)
 
@@ -73,9 +73,7 @@ pub fn Notebook.apply(edit self, change: Change, shown: Notebook, now: Moment) -
 
   // Unless it's scrapped, a test goes only by turning the page, which keeps it if it was real and
   // shut a valve.
-  claim if old @current.is_started() and not @current.is_started() {
-    change is :turn_page | :scrap(_)
-  }
+  claim if old @current.is_started() and not @current.is_started() { change is :turn_page | :scrap }
 
   claim if change == :turn_page { result == old (shown == self and @current.is_finished()) }
 
@@ -86,16 +84,12 @@ pub fn Notebook.apply(edit self, change: Change, shown: Notebook, now: Moment) -
   }
 
   // Scrapping throws away the test that she was asked about, once every valve is open.
-  claim if change is :scrap(asked_about) {
-    result
-      == old (shown == self
-        and asked_about == self
-        and @current.is_started()
-        and tally.shut_count(@current) == 0)
+  claim if change == :scrap {
+    result == old (shown == self and @current.is_started() and tally.shut_count(@current) == 0)
   }
 
-  claim if result and change is :scrap(_) { @current == Tally() and @practice_leak is none }
-  claim if change is :scrap(_) { @earlier == old @earlier }
+  claim if result and change == :scrap { @current == Tally() and @practice_leak is none }
+  claim if change == :scrap { @earlier == old @earlier }
 
   // What she enters is kept as she gave it, and nothing else changes the allowance.
   claim if shown == old self {
@@ -113,7 +107,7 @@ pub fn Notebook.apply(edit self, change: Change, shown: Notebook, now: Moment) -
   }
 
   claim @current.allowance == old @current.allowance
-    or change is :set_allowance(_) | :turn_page | :scrap(_)
+    or change is :set_allowance(_) | :turn_page | :scrap
 
   // A reading stays until she corrects it, takes back its valve, puts the finished test away or
   // scraps the test.
@@ -122,7 +116,7 @@ pub fn Notebook.apply(edit self, change: Change, shown: Notebook, now: Moment) -
       :correct(corrected, _) => index == corrected
       :take_back(_) => index == old @current.closures.size
       :turn_page => old @current.is_finished()
-      :scrap(_) => true
+      :scrap => true
       else => false
     }
   }
@@ -160,7 +154,7 @@ pub fn Notebook.apply(edit self, change: Change, shown: Notebook, now: Moment) -
       :mark_still_shut(valve) => not tally.was_shut_for(old @current, index, valve)
       :shut(_) => index == 0
       :turn_page => old @current.is_finished()
-      :scrap(_) => true
+      :scrap => true
       else => false
     }
   }
@@ -185,7 +179,7 @@ pub fn Notebook.apply(edit self, change: Change, shown: Notebook, now: Moment) -
     :mark_still_shut(valve) => @current.mark_still_shut(valve)
     :finish => @current.is_started() and @current.finish(now)
     :turn_page => @turn_page()
-    :scrap(asked_about) => asked_about == self and @scrap()
+    :scrap => @scrap()
   }
 }
 

@@ -3,7 +3,7 @@ import ./examples { finished, short_night, stepped, two_am, walked_back }
 // Scraps the test from a screen that's up to date.
 fn scrap_as_shown(edit book: Notebook) -> Bool {
   shown = copy book
-  book.apply(:scrap(shown), shown, two_am())
+  book.apply(:scrap, shown, two_am())
 }
 
 test "a scrapped test leaves nothing but the earlier tests, however far it had got" {
@@ -28,8 +28,8 @@ test "a test with a valve shut isn't scrapped" {
 }
 
 test "a test that she wasn't asked about isn't scrapped" {
-  shown = Notebook { current: stepped(4.20, []) }
-  var book = copy shown
-  expect not book.apply(:scrap(Notebook { current: stepped(2.69, []) }), shown, two_am())
-  expect book == shown
+  saved = Notebook { current: stepped(4.20, []) }
+  var book = copy saved
+  expect not book.apply(:scrap, Notebook { current: stepped(2.69, []) }, two_am())
+  expect book == saved
 }

@@ -100,12 +100,13 @@ pub fn start_practice() {
 action start(leak: Stretch?) {
   skip if running
 
+  var asked_about: Notebook? = none
   if not is_count_known() {
     detail = "The damaged test may have left some shut. Starting replaces it, and counts from 0."
-    _ = await ask("Is every valve open?", detail, "All open", "Not checked") else return
+    asked_about = await ask("Is every valve open?", detail, "All open", "Not checked") else return
   }
 
-  if save(:set_practice(leak)) { open_keypad(:reading(0)) }
+  if save(:set_practice(leak), asked_about: asked_about) { open_keypad(:reading(0)) }
 }
 
 pub fn save_entry(entry: Entry, flow: Reading) {
@@ -150,8 +151,8 @@ fn shut(valve: Valve) {
   if @stage is :waiting(_) { open_keypad(:reading(@night.readings.size)) } else { close_keypad() }
 }
 
-fn reopen(valve: Valve) {
-  if save(:reopen(valve)) and @night.due_return() is some(index) {
+fn reopen(valve: Valve, asked_about: Notebook? = none) {
+  if save(:reopen(valve), asked_about: asked_about) and @night.due_return() is some(index) {
     open_keypad(:return_flow(index))
   } else {
     close_keypad()
@@ -176,6 +177,7 @@ pub fn begin_new_test() {
 fn ask(question: Str, detail: Str, yes: Str, no: Str, is_destructive: Bool = false) -> Notebook? {
   claim result is none or result == old @saved.value
 
+  asked_about = @saved.value
   settle()
   answer = await dialog.confirm(
     question,
@@ -185,7 +187,7 @@ fn ask(question: Str, detail: Str, yes: Str, no: Str, is_destructive: Bool = fal
     is_destructive: is_destructive,
   )
   settle()
-  if answer { @saved.value } else { none }
+  if answer { asked_about } else { none }
 }
 
 fn warning_of_discards(valve: Valve) -> Text {
@@ -201,15 +203,18 @@ action ask_if_shut(valve: Valve, why_ask: Text) {
   skip if running
 
   detail = "{why_ask} If valve {valve} is shut, it joins the count.{warning_of_discards(valve)}"
-  if await ask("Have you shut valve {valve}?", detail, "It's shut", "It's open") is not none { shut(valve) }
+  if await ask("Have you shut valve {valve}?", detail, "It's shut", "It's open") is not none {
+    shut(valve)
+  }
 }
 
 pub action ask_if_reopened(valve: Valve) {
   skip if running
 
   detail = "Once a valve is reopened, no more drops are scored."
-  _ = await ask("Have you reopened valve {valve}?", detail, "It's open", "Still shut") else return
-  reopen(valve)
+  question = "Have you reopened valve {valve}?"
+  asked_about = await ask(question, detail, "It's open", "Still shut") else return
+  reopen(valve, asked_about: asked_about)
 }
 
 action ask_if_still_shut(valve: Valve) {
@@ -230,17 +235,16 @@ pub action ask_to_take_back(valve: Valve) {
 
   detail =
     "Only do this if valve {valve} is open. It leaves the count, along with any reading for it."
-  _ = await ask("Take back valve {valve}?", detail, "It's open", "Keep it") else return
-  _ = save(:take_back(valve))
+  asked_about = await ask("Take back valve {valve}?", detail, "It's open", "Keep it") else return
+  _ = save(:take_back(valve), asked_about: asked_about)
   close_keypad()
 }
 
 pub action ask_to_scrap() {
   skip if running
 
-  asked_about = @saved.value
   detail = "Its readings will be gone for good, and there'll be no report."
-  if await ask("Scrap this test?", detail, "Scrap it", "Keep it", is_destructive: true) is not none {
-    if save(:scrap(asked_about)) { reset_screen() }
-  }
+  question = "Scrap this test?"
+  asked_about = await ask(question, detail, "Scrap it", "Keep it", is_destructive: true) else return
+  if save(:scrap, asked_about: asked_about) { reset_screen() }
 }
