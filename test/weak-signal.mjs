@@ -1,6 +1,6 @@
 #!/usr/bin/env node
-// The built page has to open from its offline copy when its host stalls or fails. A page test has
-// no service worker, so this drives Chromium itself.
+// At any of its addresses, the built page has to open from its offline copy when its host stalls or
+// fails. A page test has no service worker, so this drives Chromium itself.
 import { spawn } from "node:child_process"
 import { once } from "node:events"
 import { mkdtemp, readFile, rm } from "node:fs/promises"
@@ -11,10 +11,16 @@ import { setTimeout as sleep } from "node:timers/promises"
 
 const types = { ".html": "text/html", ".js": "text/javascript" }
 
+// Each page is tried in each folder, under each fault.
+const folders = ["/", "/tally/"]
+const pages = ["", "index.html", "?from=depot#top", "index.html?from=depot#top"]
+
 // What the host does with a request, in place of serving it.
 const faults = {
-  "never answers": () => {},
+  "drops the connection": response => response.destroy(),
   "answers 503": response => response.writeHead(503).end("Service unavailable"),
+  "stops partway": response => response.writeHead(200, { "content-type": "text/html" }).write("<"),
+  "never answers": () => {},
 }
 
 // Serves the site in a folder. Each host has its own port, and so its own storage and offline copy.
@@ -108,24 +114,27 @@ async function openTab(browser, url) {
   }
 }
 
-async function check(browser, folder, page, fault) {
+async function check(browser, folder, page) {
   const host = await startHost(folder)
   const tab = await openTab(browser, host.origin + folder + page)
   await tab.tap("Start the test", ..."2.69", "Save reading", "valve-1", ..."2.45", "Save reading")
   await sleep(5000)
   await tab.reloadAndExpect("1 valve shut")
-  host.fault = faults[fault]
-  await tab.reloadAndExpect("1 valve shut")
+
+  for (const [name, fault] of Object.entries(faults)) {
+    host.fault = fault
+    await tab.reloadAndExpect("1 valve shut").catch(error => {
+      console.error(`At ${folder}${page}, when the host ${name}: ${error.message}`)
+      process.exitCode = 1
+    })
+  }
 }
 
 const browser = await startBrowser()
 try {
-  await Promise.all(Object.keys(faults).map(fault =>
-    check(browser, "/", "index.html", fault).catch(error => {
-      console.error(`At /index.html, when the host ${fault}: ${error.message}`)
-      process.exitCode = 1
-    })
-  ))
+  for (const folder of folders) {
+    await Promise.all(pages.map(page => check(browser, folder, page)))
+  }
 } finally {
   await browser.stop()
 }
