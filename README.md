@@ -4,7 +4,7 @@ A phone page for a water technician on a night step test. It scores each stretch
 
     stet run --watch    # serves the page, and prints its address
     stet prove
-    stet test           # some tests need Chromium
+    stet test --scripts # some tests need Chromium, and the script in test/ needs node too
 
 ## An open question
 
@@ -21,6 +21,8 @@ To try it at a desk, tap **Practice run**. That hides a leak on a random street,
 5. Finish the test, and copy its report, which is dated by its first valve. If the figures are worthless, scrap the test instead.
 
 Everything is saved on the phone as you go. If the phone can't save, a warning stays beside the count until a save works, and the browser asks before a reload, which would lose what wasn't saved. While a valve is shut, the page asks the browser to keep the screen on.
+
+After one visit, the page opens with no signal. If its host stalls or fails, it opens in about three seconds. That holds in any folder, whether or not the address ends in index.html.
 
 ## How it scores
 
@@ -154,7 +156,8 @@ Of every tap, even on a button that's added later (app.stet, state.stet and note
 - That the count is the largest figure and stays in sight, and that the page's own buttons are at least 56 pixels each way, at three sizes of window. Each text with a digit in it is measured by its box, since a test can't read a font's size.
 - That the valves stay in sight at 360 by 640 under a banner with every warning.
 - That a test which was saved before there were return flows still opens.
-- Reloading, two tabs, a tab that's out of date, a full or damaged store and the warning of each, and opening with no signal.
+- Reloading, two tabs, a tab that's out of date, a full or damaged store and the warning of each.
+- Opening with no signal, and at each address while the host stalls or fails (test/weak-signal.mjs).
 - That a glove's second bounce doesn't press whatever has just appeared. Taps are ignored for 350 ms after a valve is pressed, or the keypad, a question or that notice comes or goes.
 
 No test covers keeping the screen on, or downloading the report when the clipboard refuses it.

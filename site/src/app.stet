@@ -17,8 +17,8 @@ import ./valves { Valves }
 import ./verdict { Verdict }
 import ./welcome { Welcome }
 
-// There may be no signal in the street.
-const config = site.Config { base: "./", offline: site.Offline {} }
+// There may be little or no signal in the street. An address that isn't listed would wait for it.
+const config = site.Config { base: "./", offline: site.Offline { routes: ["", "index.html"] } }
 
 // These three bind every tap, even on a button that's added later. The first leaves no way round
 // the claims of `Notebook.apply`.
