@@ -78,6 +78,13 @@ pub fn finish_short_night() -> BrowserTab {
   tab
 }
 
+// Leaves the page at Readings.
+pub fn correct_return(tab: BrowserTab, index: Int, flow: Str) {
+  tap(tab, "Readings")
+  tap(tab, css("#return-{index}"))
+  enter(tab, flow)
+}
+
 pub fn reopen_and_skip(tab: BrowserTab, valve: Int) {
   tap_valve(tab, valve)
   tap(tab, "Skip")

@@ -1,7 +1,8 @@
 // What the banner says on the way back. ranking.tests has what it says on the way out.
 import test_tabs { BrowserTab, css }
 import ./driving {
-  enter, finish_short_night, open_short_night, open_with, shown, step, tap, tap_valve,
+  correct_return, enter, finish_short_night, open_short_night, open_with, shown, step, tap,
+  tap_valve,
 }
 import ./examples { troubled_night }
 
@@ -10,13 +11,6 @@ with test_tabs
 // The headline and its detail.
 const advised = ".verdict :is(h2, p:not(.risen))"
 const warnings = ".verdict .risen"
-
-// Leaves the page at Readings.
-fn correct_return(tab: BrowserTab, index: Int, flow: Str) {
-  tap(tab, "Readings")
-  tap(tab, css("#return-{index}"))
-  enter(tab, flow)
-}
 
 const quarry_close = "Losing 1,409 L/h along 180 m of main."
 const confirmed = "{quarry_close} Confirmed: 1,389 L/h on the way back."

@@ -1,0 +1,61 @@
+// What the header says beside the count, when a street may still be dry.
+import test_tabs { BrowserTab, css }
+import ./driving { correct_return, open_short_night, shown, step, tap }
+
+with test_tabs
+
+const header = ".count, .supply span"
+const may_be_dry = "A street may still be dry"
+const all_clear = "Every home has water"
+
+// Every valve is marked reopened, but the closing flow is 1,400 L/h below the start.
+fn walk_back_too_low() -> BrowserTab {
+  tab = open_short_night()
+  step(tab, 2, "1.05")
+  step(tab, 1, "1.29")
+  tab
+}
+
+test "the header warns of a dry street from a closing flow 200 L/h low, until the next test" {
+  tab = walk_back_too_low()
+  expect shown(tab, header) == ["0 valves shut", may_be_dry]
+  cases = [("2.49", may_be_dry), ("2.50", all_clear), ("2.89", all_clear), ("1.29", may_be_dry)]
+  for (closing, supply) in cases {
+    correct_return(tab, 0, closing)
+    expect shown(tab, header) == ["0 valves shut", supply]
+    expect tab.is_visible(css("header.warning .caution")) == (supply == may_be_dry)
+  }
+
+  tap(tab, "Valves")
+  tap(tab, "Finish the test")
+  expect shown(tab, header) == ["0 valves shut", may_be_dry]
+  tap(tab, "New test")
+  expect shown(tab, header) == ["0 valves shut", all_clear]
+}
+
+test "that warning is wholly in sight on each screen of a small phone, and after a reload" {
+  set_time_limit(120s)
+  tab = walk_back_too_low()
+  tab.resize(360, 640)
+  if each(false, true) { tab.reload() }
+  for screen in ["Ranking", "Readings", "Valves"] {
+    tap(tab, screen)
+    tab.scroll_by(css("header"), 0.0, 2000.0)
+    expect shown(tab, header) == ["0 valves shut", may_be_dry]
+    bar = tab.bounding_box(css("header"))
+    warning = tab.bounding_box(css(".supply span"))
+    expect bar.y == 0.0 and 0.0 <= warning.y and warning.y + warning.height <= bar.height
+    expect not tab.overflows_horizontally(css("header, .supply span"))
+  }
+}
+
+test "the warning of a failed or a damaged save comes before that of a dry street" {
+  tab = walk_back_too_low()
+  tab.set_storage_full(true)
+  tap(tab, "Finish the test")
+  expect shown(tab, ".supply span") == ["This phone can't save. Write down the shut valves."]
+  tab.set_storage_full(false)
+  tab.store(:unsent, "step-test", "damaged")
+  tab.reload()
+  expect shown(tab, header) == ["? valves shut", "Check every valve by hand."]
+}
