@@ -1,6 +1,11 @@
 // What the header says beside the count, when a street may still be dry.
-import test_tabs { BrowserTab, css }
+import json
+import test_tabs { BrowserTab, css, open_tab, wait }
+import ./district { Valve }
 import ./driving { correct_return, open_short_night, shown, step, tap }
+import ./examples { finished }
+import ./notebook { Notebook }
+import ./tally { Reading }
 
 with test_tabs
 
@@ -58,4 +63,30 @@ test "the warning of a failed or a damaged save comes before that of a dry stree
   tab.store(:unsent, "step-test", "damaged")
   tab.reload()
   expect shown(tab, header) == ["? valves shut", "Check every valve by hand."]
+}
+
+fn expect_header_to_agree(tab: BrowserTab) {
+  is_warned = tab.has_text(css("main, dialog"), may_be_dry)
+  expect shown(tab, header) == ["0 valves shut", if is_warned { may_be_dry } else { all_clear }]
+}
+
+test "whatever the flows, the header warns of a dry street exactly when the rest of the page does" (
+  start: Reading,
+  valve: Valve,
+  reading: Reading,
+  closing: Reading?,
+) {
+  set_time_limit(120s)
+  night = finished(start, [(valve, reading)], [closing])
+  tab = open_tab("/")
+  tab.store(:unsent, "step-test", json.encode(Notebook { current: night }))
+  wait(1s)
+  expect_header_to_agree(tab)
+
+  // The header stays in sight above a report, even that of an earlier test.
+  targets: List<Text> = ["See the report", "Close", "New test", css(".earlier"), "Close"]
+  for target in targets {
+    tap(tab, target)
+    expect_header_to_agree(tab)
+  }
 }
