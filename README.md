@@ -72,6 +72,8 @@ The least loss that's worth a walk is 100 L/h, so a leak under 100 L/h shows onl
 
 Its warnings come in this order: of a rise, of a flow that moved at a dry valve, of the valves whose rows are doubtful, and of a closing flow that's 200 L/h or more from the start. However long the banner, all eight valves stay in sight at 360 by 640. A banner that doesn't fit scrolls, and its foot glows while there's more to read.
 
+A closing flow that's 200 L/h or more below the start means that a street may still be dry. While the banner or an open report says so, the header says "A street may still be dry" in place of "Every home has water", and it and the count turn amber. The header's warnings of a damaged or failed save come first. The count stays 0, and she can finish.
+
 The map, the chart and Ranking mark a street only while she's told to listen on it. The report and the list of earlier tests follow the same rule, whenever the test was saved. The report also gives each row of the ranking, with its loss in L/h and per km.
 
 ## Limits
@@ -106,7 +108,7 @@ Of return flows (tally.stet, scores.stet and way_back.stet):
 - Taking or correcting one changes no valve, reading or loss, and leaves the ranking as it was. Whether she can reopen a valve or finish never depends on one.
 - Marking a valve still shut, or shutting a new one, discards just the return flows that "On the way back" names.
 - The return loss, when there is one, and which rows are doubtful, are as it describes.
-- The valves to warn of are those of the doubtful rows, in number order. The closing flow calls for a warning exactly when it's 200 L/h or more from the start. Putting those warnings in the banner is only tested.
+- The valves to warn of are those of the doubtful rows, in number order. The closing flow calls for a warning exactly when it's 200 L/h or more from the start, and for one of a dry street exactly when it's that far below. Putting those warnings in the banner and the header is only tested.
 
 Of the ranking and the advice (scores.stet, advice.stet and words.stet):
 
@@ -152,6 +154,7 @@ Of every tap, even on a button that's added later (app.stet, state.stet and note
 - Where **Scrap this test** is and when it's disabled, that the first screen follows it, and that the next test opens on Valves.
 - That the keypad opens for a return flow, that skipping changes nothing, and the questions' warnings of what would be discarded.
 - That the district's routes form a tree, and that a practice's leak is found on any stretch, and is confirmed behind any valve.
+- That the header never says "Every home has water" while the banner or a report says that a street may still be dry.
 - All that's drawn: the count, the banner and its warnings, the name of a row of several streets, the lists, the map, the chart and the report, and that a figure below zero has a minus sign.
 - That the count is the largest figure and stays in sight, and that the page's own buttons are at least 56 pixels each way, at three sizes of window. Each text with a digit in it is measured by its box, since a test can't read a font's size.
 - That the valves stay in sight at 360 by 640 under a banner with every warning.

@@ -11,7 +11,7 @@ header {
   --tone: var(--reopened);
 }
 
-header.any-shut { --tone: var(--shut); }
+header.any-shut, header.may-be-dry { --tone: var(--shut); }
 .count { display: contents; color: var(--tone); }
 .count strong { grid-area: figure; font-size: 7rem; font-weight: 700; line-height: 1; }
 .count span { grid-area: unit; font-size: 1.75rem; font-weight: 700; line-height: 1.15; }

@@ -28,7 +28,7 @@ test "the header warns of a dry street from a closing flow 200 L/h low, until th
   for (closing, supply) in cases {
     correct_return(tab, 0, closing)
     expect shown(tab, header) == ["0 valves shut", supply]
-    expect tab.is_visible(css("header.warning .caution")) == (supply == may_be_dry)
+    expect tab.is_visible(css("header.may-be-dry .caution")) == (supply == may_be_dry)
   }
 
   tap(tab, "Valves")

@@ -65,3 +65,11 @@ pub fn closing_gap(night: Tally) -> Int? {
   gap = (closing - night.readings[0]).units * 10
   if gap.abs() >= least_gap { gap } else { none }
 }
+
+// The banner, the report and the header all go by this, so that none gives an all-clear alone.
+pub fn may_be_dry(night: Tally) -> Bool {
+  claim result
+    == (night.return_flows.get(0) is some(closing) and night.readings[0] - closing >= 0.20)
+
+  closing_gap(night) is some(gap) and gap < 0
+}

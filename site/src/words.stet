@@ -121,7 +121,7 @@ pub fn warnings(night: Tally) -> List<Text> {
   }
 
   if way_back.closing_gap(night) is some(gap) {
-    meaning = if gap < 0 {
+    meaning = if way_back.may_be_dry(night) {
       "below the start. A street may still be dry."
     } else {
       "above the start. Look for a burst."
