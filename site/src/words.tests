@@ -1,0 +1,41 @@
+// The warning of a flow that moved at a dry valve.
+import test_tabs { css }
+import ./driving { enter, open_with, reopen_and_finish, shown, step, tap }
+
+const banner = ".verdict :is(h2, p)"
+
+test "a wobble at one dry valve doesn't hide a large fall at another" with test_tabs {
+  both = "The flow moved at valves 1 and 2, which should have been dry."
+  advised: List<Text> = [
+    "Listen on Beacon Hill and 2 beyond it",
+    "Losing 2,791 L/h along 1,160 m of main.",
+  ]
+  tab = open_with(["5"])
+  for (valve, flow) in [(3, "2"), (1, "1.99"), (2, "0.8")] { step(tab, valve, flow) }
+  expect shown(tab, banner) == advised + [both]
+
+  tap(tab, "Readings")
+  one = "The flow moved at valve 2, which should have been dry."
+  for (flow, warning) in [("2.01", both), ("2", one), ("1.99", both)] {
+    tap(tab, css("#reading-2"))
+    enter(tab, flow)
+    expect shown(tab, banner) == advised + [warning]
+  }
+
+  tap(tab, "Valves")
+  reopen_and_finish(tab, [2, 1, 3])
+  tap(tab, "See the report")
+  tap(tab, "Copy as text")
+  expect shown(tab, ".report h2") == [advised[0]]
+  expect tab.has_text(css(".report"), "{advised[1]} {both}")
+  expect (tab.copied() else "").contains("{advised[0]}. {advised[1]} {both}")
+}
+
+test "dry valves are named in number order, whether the flow rose or fell" with test_tabs {
+  tab = open_with(["5"])
+  for (valve, flow) in [(4, "2"), (3, "2.01"), (2, "2"), (1, "0.8")] { step(tab, valve, flow) }
+  expect shown(tab, ".verdict :is(h2, .risen)") == [
+    "Listen on Orchard Way and 3 beyond it",
+    "The flow moved at valves 1, 2 and 3, which should have been dry.",
+  ]
+}
