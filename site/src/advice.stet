@@ -281,6 +281,8 @@ pub fn valve_with_stray_drop(night: Tally) -> Valve? {
     any score in strays { score.valve == valve }
   }
 
+  claim every score in strays { score.valve == result }
+
   scores.all_scores(night)
     .first_where(score => score.stretches.is_empty() and score.flow != 0)?.valve
 }

@@ -1,6 +1,9 @@
 // The warning of a flow that moved at a dry valve.
 import test_tabs { css }
+import ./district { Valve }
 import ./driving { enter, open_with, reopen_and_finish, shown, step, tap }
+import ./examples { finished }
+import ./tally { Reading }
 
 const banner = ".verdict :is(h2, p)"
 
@@ -38,4 +41,25 @@ test "dry valves are named in number order, whether the flow rose or fell" with 
     "Listen on Orchard Way and 3 beyond it",
     "The flow moved at valves 1, 2 and 3, which should have been dry.",
   ]
+}
+
+// With only a few flows, the meter often stays where it was.
+type FewFlows = Reading where it <= 0.03
+
+test "whatever the night, the warning names just the dry valves where the flow moved" (
+  start: FewFlows,
+  steps: List<(Valve, FewFlows)>,
+) {
+  night = finished(start, steps.map(((valve, flow)) => (valve, Reading(flow))), [])
+  var shut = List<Valve>(), moved = List<Valve>()
+  for at, closure in night.closures {
+    was_dry = district.stretch_behind(closure.valve).route.any(valve => shut.has(valve))
+    if was_dry and night.readings[at + 1] != night.readings[at] { moved.push(closure.valve) }
+    shut.push(closure.valve)
+  }
+
+  named = warnings(night)
+    .filter(warning => warning.starts_with("The flow moved at"))
+    .flat_map(warning => warning.bytes.filter_map(byte => byte.to_digit(10)))
+  expect named.map(Int) == moved.sorted().map(Int)
 }
