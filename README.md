@@ -28,7 +28,7 @@ After one visit, the page opens with no signal. If its host stalls or fails, it 
 
 - Readings are in m³/h, from 0 to 999.99. A stretch's loss is its drop, less 1.7 L/h for each home. You can change that allowance for one test. Stretches rank by loss per km, to the nearest litre an hour, and ties stay in the order that they were cut off. Any loss counts as at least 1 L/h per km.
 - Whatever is still on supply is ranked too, as one row, on the latest reading.
-- A valve that's shut out of order is scored with everything that it cut off, as one row. One that was already dry blames no street and has no row, and the banner warns if the flow moved.
+- A valve that's shut out of order is scored with everything that it cut off, as one row. One that was already dry blames no street and has no row, and the banner and the report name every such valve where the flow rose or fell, in number order.
 - A rise counts as a drop below zero. If the headline is about a row that follows a rise, the banner warns that it may be overstated.
 - No reading is taken while the meter would show two changes at once. So reopening a valve ends the readings, and so does shutting one before the last has its reading, until it's opened and taken back.
 - Once there's a starting flow, any valve that she has shut is counted. If she taps one out of turn, or after the finish, the page first asks whether it's shut.
@@ -119,6 +119,7 @@ Of the ranking and the advice (scores.stet, advice.stet and words.stet):
 - Once a valve has its reading, the banner gives the first of its six rules that applies, and picks the valve or the rows that the rule names. Putting those into the detail's words is only tested, and so is the choice between "still ahead" and "wasn't reached".
 - She's never told to listen on a row that loses under 100 L/h, or less than the rest does, or whose flow rose.
 - She's never told to listen on a doubtful row, and one is never picked for "So far".
+- The dry valves to warn of are exactly those where the flow moved, in number order. Putting them into the warning's words is only tested.
 - If any row loses 100 L/h or more, the headline is neither "No clear leak" nor "No sign of a leak".
 - If just one row loses 100 L/h or more, a valve has cut it off, it isn't doubtful, and no fall at a dry valve exceeds its loss, she's sent there.
 

@@ -273,16 +273,16 @@ pub fn follows_a_rise(night: Tally, score: Score) -> Bool {
 
 // Shutting a valve that has no water shouldn't move the meter. If it did, a reading is wrong or an
 // earlier valve is letting water by, and the ranking has missed that flow.
-pub fn valve_with_stray_drop(night: Tally) -> Valve? {
+pub fn valves_with_stray_drops(night: Tally) -> List<Valve> {
   spec strays =
     scores.all_scores(night).filter(score => score.stretches.is_empty() and score.flow != 0)
-  claim (result is none) == strays.is_empty()
-  claim if result is some(valve) {
+  claim every score in strays { score.valve is some(valve) and result.has(valve) }
+  claim every valve in result {
     any score in strays { score.valve == valve }
   }
 
-  claim every score in strays { score.valve == result }
+  claim every i in 1..result.size { result[i - 1] < result[i] }
 
-  scores.all_scores(night)
-    .first_where(score => score.stretches.is_empty() and score.flow != 0)?.valve
+  moved = scores.all_scores(night).filter(score => score.stretches.is_empty() and score.flow != 0)
+  district.valves.filter(valve => moved.any(score => score.valve == valve))
 }

@@ -1,5 +1,6 @@
 // Wording that several views share.
 import ./advice
+import ./district { Valve }
 import ./scores { Score }
 import ./tally { Flow, Tally }
 import ./way_back
@@ -106,18 +107,15 @@ pub fn warnings(night: Tally) -> List<Text> {
     found.push("This follows a rise, so it may be overstated.")
   }
 
-  if advice.valve_with_stray_drop(night) is some(valve) {
-    found.push("The flow moved at valve {valve}, which should have been dry.")
+  moved = advice.valves_with_stray_drops(night)
+  if not moved.is_empty() {
+    found.push("The flow moved at {name_valves(moved)}, which should have been dry.")
   }
 
-  doubted = way_back.doubtful_valves(night).map(valve => "{valve}")
-  match doubted {
-    [] => {}
-    [only] => found.push("Too little came back at valve {only}. Is it fully open?")
-    [.., last] => {
-      others = doubted[..doubted.size - 1].join(", ")
-      found.push("Too little came back at valves {others} and {last}. Are they fully open?")
-    }
+  doubted = way_back.doubtful_valves(night)
+  if not doubted.is_empty() {
+    question = if doubted.size == 1 { "Is it fully open?" } else { "Are they fully open?" }
+    found.push("Too little came back at {name_valves(doubted)}. {question}")
   }
 
   if way_back.closing_gap(night) is some(gap) {
@@ -131,4 +129,13 @@ pub fn warnings(night: Tally) -> List<Text> {
   }
 
   found
+}
+
+// Gives "valve 1", or "valves 1, 2 and 3".
+fn name_valves(valves: [Valve]) -> Text {
+  require not valves.is_empty()
+
+  last = valves[valves.size - 1]
+  others = valves[..valves.size - 1].map(valve => "{valve}").join(", ")
+  if others.is_empty() { "valve {last}" } else { "valves {others} and {last}" }
 }
