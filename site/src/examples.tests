@@ -59,3 +59,13 @@ pub fn troubled_night() -> Tally {
   ])
   walked_back(night, [500.00, 500.00, 500.00, 500.00, 500.00, 500.00, 500.00])
 }
+
+// Valve 1 is shut ten minutes before this midnight, and the rest happens on the day that follows.
+pub fn night_across(midnight: Moment) -> Tally {
+  var night = stepped(2.69, [])
+  expect night.shut(1, midnight - 10m) and night.record(2.45)
+  expect night.shut(2, midnight + 5m) and night.record(999.99)
+  expect night.reopen(2, midnight + 20m) and night.reopen(1, midnight + 23h + 55m)
+  expect night.finish(midnight + 23h + 55m)
+  night
+}

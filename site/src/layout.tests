@@ -1,11 +1,11 @@
 // These measure the page, so they run in Chromium.
 import json
-import test_tabs { BrowserTab, css, open_tab, wait }
+import test_tabs { BrowserTab, css, open_blank_tab, open_tab, wait }
 import ./driving {
   enter, key_in, open_whole_night, open_with, reopen_and_finish, shown, shut_count, step, tap,
   tap_valve, walk_back_short_night,
 }
-import ./examples { troubled_night }
+import ./examples { night_across, troubled_night, two_am }
 import ./notebook { Notebook }
 
 with test_tabs
@@ -132,6 +132,22 @@ test "the widest return loss fits beside the report's widest figures" {
   tap(tab, "See the report")
   expect shown(tab, ".losses .return-loss") == ["Return loss −1,000,031 L/h"]
   expect not tab.overflows_horizontally(css(".losses"))
+}
+
+test "a valve log with dates and the widest flow fits a small phone" {
+  set_time_limit(120s)
+  tab = open_blank_tab()
+  tab.set_language(each("en-US", "en-GB", "de", "pt-BR", "ko"))
+  tab.resize(360, 640)
+  tab.visit("/")
+  night = night_across(two_am() - 2h)
+  tab.store(:unsent, "step-test", json.encode(Notebook { current: night }))
+  wait(1s)
+  tap(tab, "See the report")
+  expect shown(tab, ".log td").count(cell => cell.contains("2027")) == 3
+  expect shown(tab, ".log td").last() == "999.99 (rose)"
+  expect not tab.overflows_horizontally(css(".contents, .log, .log :is(th, td)"))
+  check_screen(tab)
 }
 
 fn open_troubled_night() -> BrowserTab {

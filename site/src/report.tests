@@ -1,11 +1,12 @@
 import json
-import test_tabs { BrowserTab, css, open_tab, wait }
+import test_tabs { BrowserTab, css, open_blank_tab, open_tab, wait }
+import time
 import ./district { Valve }
 import ./driving {
   enter, finish_short_night, open_short_night, open_with, reopen_and_finish, reopen_and_skip, shown,
   step, tap,
 }
-import ./examples { finished, stepped, two_am }
+import ./examples { finished, night_across, stepped, two_am }
 import ./notebook { Notebook }
 import ./tally { Reading }
 
@@ -37,6 +38,50 @@ test "the report logs when each valve was shut and reopened" {
     "2 | 2:00 AM | 2:30 AM | 1.20",
     "1 | 2:00 AM | 2:31 AM | 1.25 (rose)",
     "5 | 2:10 AM | 2:32 AM | not read",
+  ]
+}
+
+test "a day without water doesn't read as ten minutes" {
+  tab = open_with(["2.69", "2.45"])
+  wait(24h + 10m)
+  reopen_and_finish(tab, [1])
+  tap(tab, "See the report")
+  expect rows(tab, ".log") == ["1 | 9:00 AM | Mar 2, 2027, 9:10 AM | 2.45"]
+}
+
+// Opens the report of an earlier test, on a phone in this time zone.
+fn open_earlier(night: Tally, zone: Str) -> BrowserTab {
+  tab = open_blank_tab()
+  tab.set_time_zone(zone)
+  tab.visit("/")
+  tab.store(:unsent, "step-test", json.encode(Notebook { current: night, earlier: [night] }))
+  wait(1s)
+  tap(tab, "New test")
+  tap(tab, css(".earlier:last-child"))
+  tab
+}
+
+fn copied_log(tab: BrowserTab) -> List<Text> {
+  tap(tab, "Copy as text")
+  copied = (tab.copied() else "").replace("\u{202f}", " ")
+  copied.lines().filter(line => line.contains(": shut ")).map(line => "{line}")
+}
+
+test "a time after midnight by the phone's calendar gives its date, on screen and as copied" {
+  (zone, midnight) = each(
+    ("UTC", "2027-03-02T00:00:00Z"),
+    ("Pacific/Auckland", "2027-03-02T00:00:00+13:00"),
+    ("America/Los_Angeles", "2027-03-02T00:00:00-08:00"),
+  )
+  tab = open_earlier(night_across(time.parse(midnight) else panic("that's a time")), zone)
+  expect shown(tab, ".report .quiet") == ["Heron Reach, Mar 1, 2027, 11:50 PM"]
+  expect rows(tab, ".log") == [
+    "1 | 11:50 PM | Mar 2, 2027, 11:55 PM | 2.45",
+    "2 | Mar 2, 2027, 12:05 AM | Mar 2, 2027, 12:20 AM | 999.99 (rose)",
+  ]
+  expect copied_log(tab) == [
+    "Valve 1: shut 11:50 PM, reopened Mar 2, 2027, 11:55 PM, flow 2.45",
+    "Valve 2: shut Mar 2, 2027, 12:05 AM, reopened Mar 2, 2027, 12:20 AM, flow 999.99 (rose)",
   ]
 }
 
