@@ -85,6 +85,46 @@ test "a time after midnight by the phone's calendar gives its date, on screen an
   ]
 }
 
+type HourOfDay = Int where 0 <= it <= 23
+
+// Returns a whole hour as an American phone shows it, given what its clock reads.
+fn spelled(clock: Moment, with_date: Bool) -> Text {
+  day = time.date(clock)
+  month = "JanFebMarAprMayJunJulAugSepOctNovDec"[day.month * 3 - 3..day.month * 3]
+  hour = clock.ms() / 1h.ms() % 24
+  (if with_date { "{month} {day.day}, {day.year}, " } else { "" })
+    + "{(hour + 11) % 12 + 1}:00 {if hour < 12 { "AM" } else { "PM" }}"
+}
+
+// A time may come before the first, since a phone's clock can be put back.
+test "whenever a valve is worked, the log gives the date unless it's the report's own" (
+  first_hour: HourOfDay,
+  later_hours: (i8, i8),
+  is_a_year_later: Bool,
+  is_in_tokyo: Bool,
+) {
+  set_time_limit(120s)
+  (zone, offset) = if is_in_tokyo { ("Asia/Tokyo", 9) } else { ("Pacific/Honolulu", -10) }
+  began = two_am() + 1h * first_hour
+  shut = began + 1h * later_hours.0
+  reopened = began + 1h * later_hours.1 + 24h * if is_a_year_later { 365 } else { 0 }
+  var night = stepped(2.00, [])
+  expect night.shut(1, began) and night.shut(2, shut)
+  expect night.reopen(1, reopened) and night.reopen(2, reopened) and night.finish(reopened)
+
+  times = [began, shut, reopened].map(at => {
+    clock = at + 1h * offset
+    spelled(clock, time.date(clock) != time.date(began + 1h * offset))
+  })
+
+  tab = open_earlier(night, zone)
+  expect rows(tab, ".log")
+    == [1, 2].map(valve => "{valve} | {times[valve - 1]} | {times[2]} | not read")
+  expect copied_log(tab) == [1, 2].map(
+    valve => "Valve {valve}: shut {times[valve - 1]}, reopened {times[2]}, flow not read"
+  )
+}
+
 test "the report can be copied as a message" {
   tab = open_report()
   tap(tab, "Copy as text")
