@@ -44,6 +44,10 @@ After one visit, the page opens with no signal. If its host stalls or fails, it 
 - Ranking and the report give each row's return loss, and mark the doubtful rows. The report also gives every return flow, and the closing flow or that none was taken.
 - A test that was saved before there were return flows opens with none.
 
+## The valve log
+
+The report gives when each valve was shut and reopened. A time that isn't on the report's own date, by the phone's calendar, has its date too, on screen and in the copied text.
+
 ## Scrapping a test
 
 - **Scrap this test** is at the foot of Readings, from the starting flow until the test is put away. The earlier tests have no such button.
@@ -158,6 +162,7 @@ Of every tap, even on a button that's added later (app.stet, state.stet and note
 - That the header never says "Every home has water" while the banner or a report says that a street may still be dry.
 - All that's drawn: the count, the banner and its warnings, the name of a row of several streets, the lists, the map, the chart and the report, and that a figure below zero has a minus sign.
 - That the count is the largest figure and stays in sight, and that the page's own buttons are at least 56 pixels each way, at three sizes of window. Each text with a digit in it is measured by its box, since a test can't read a font's size.
+- The dates in the valve log, and that it fits at 360 wide with no sideways scrolling.
 - That the valves stay in sight at 360 by 640 under a banner with every warning.
 - That a test which was saved before there were return flows still opens.
 - Reloading, two tabs, a tab that's out of date, a full or damaged store and the warning of each.

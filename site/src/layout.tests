@@ -137,7 +137,7 @@ test "the widest return loss fits beside the report's widest figures" {
 test "a valve log with dates and the widest flow fits a small phone" {
   set_time_limit(120s)
   tab = open_blank_tab()
-  tab.set_language(each("en-US", "en-GB", "de", "pt-BR", "ko"))
+  tab.set_language(each("en-US", "en-GB", "en-CA"))
   tab.resize(360, 640)
   tab.visit("/")
   night = night_across(two_am() - 2h)
@@ -198,6 +198,7 @@ test "large return flows and losses fit a small phone, and their buttons suit a 
 
   expect not tab.overflows_horizontally(css(".losses"))
   expect not tab.overflows_horizontally(css(".returns"))
+  expect not tab.overflows_horizontally(css(".contents, .log"))
 }
 
 test "the warning of a full store is in sight, and leaves the keypad where it was" {

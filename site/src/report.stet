@@ -150,11 +150,17 @@ fn lines(night: Tally) -> List<Line> {
     closure = night.closures[step]
     Line {
       valve: "{closure.valve}",
-      shut: locale.moment_time(closure.shut_at),
-      reopened: closure.reopened_at.map(at => locale.moment_time(at)) else "not yet",
+      shut: log_time(night, closure.shut_at),
+      reopened: closure.reopened_at.map(at => log_time(night, at)) else "not yet",
       flow: flow_after(night, step),
     }
   })
+}
+
+// A time goes without its date only on the report's own, which is that of the first valve.
+fn log_time(night: Tally, at: Moment) -> Text {
+  is_same_day = locale.moment_date(at) == locale.moment_date(night.closures[0].shut_at)
+  if is_same_day { locale.moment_time(at) } else { locale.date_time(at) }
 }
 
 fn flow_after(night: Tally, step: Size) -> Text {

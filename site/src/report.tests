@@ -49,15 +49,20 @@ test "a day without water doesn't read as ten minutes" {
   expect rows(tab, ".log") == ["1 | 9:00 AM | Mar 2, 2027, 9:10 AM | 2.45"]
 }
 
-// Opens the report of an earlier test, on a phone in this time zone.
-fn open_earlier(night: Tally, zone: Str) -> BrowserTab {
+// Opens a test's report on a phone in this time zone, before or after the test is put away.
+fn open_in_zone(night: Tally, zone: Str, is_earlier: Bool = false) -> BrowserTab {
   tab = open_blank_tab()
   tab.set_time_zone(zone)
   tab.visit("/")
-  tab.store(:unsent, "step-test", json.encode(Notebook { current: night, earlier: [night] }))
+  tab.store(:unsent, "step-test", json.encode(Notebook { current: night }))
   wait(1s)
-  tap(tab, "New test")
-  tap(tab, css(".earlier:last-child"))
+  if is_earlier {
+    tap(tab, "New test")
+    tap(tab, css(".earlier"))
+  } else {
+    tap(tab, "See the report")
+  }
+
   tab
 }
 
@@ -73,7 +78,8 @@ test "a time after midnight by the phone's calendar gives its date, on screen an
     ("Pacific/Auckland", "2027-03-02T00:00:00+13:00"),
     ("America/Los_Angeles", "2027-03-02T00:00:00-08:00"),
   )
-  tab = open_earlier(night_across(time.parse(midnight) else panic("that's a time")), zone)
+  night = night_across(time.parse(midnight) else panic("that's a time"))
+  tab = open_in_zone(night, zone, is_earlier: each(false, true))
   expect shown(tab, ".report .quiet") == ["Heron Reach, Mar 1, 2027, 11:50 PM"]
   expect rows(tab, ".log") == [
     "1 | 11:50 PM | Mar 2, 2027, 11:55 PM | 2.45",
@@ -117,7 +123,7 @@ test "whenever a valve is worked, the log gives the date unless it's the report'
     spelled(clock, time.date(clock) != time.date(began + 1h * offset))
   })
 
-  tab = open_earlier(night, zone)
+  tab = open_in_zone(night, zone, is_earlier: true)
   expect rows(tab, ".log")
     == [1, 2].map(valve => "{valve} | {times[valve - 1]} | {times[2]} | not read")
   expect copied_log(tab) == [1, 2].map(
