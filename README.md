@@ -6,10 +6,6 @@ A phone page for a water technician on a night step test. It scores each stretch
     stet prove
     stet test --scripts # some tests need Chromium, and the script in test/ needs node too
 
-## An open question
-
-**May a test be scrapped while a valve is shut?** The ticket for scrapping doesn't say, and all its cases have every valve open. Scrapping would take the valve out of the count and could leave a street dry, so the page refuses until each one is reopened or taken back.
-
 ## Using it
 
 To try it at a desk, tap **Practice run**. That hides a leak on a random street, and a pretend colleague calls out the readings.
@@ -51,7 +47,7 @@ The report gives when each valve was shut and reopened. A time that isn't on the
 ## Scrapping a test
 
 - **Scrap this test** is at the foot of Readings, from the starting flow until the test is put away. The earlier tests have no such button.
-- While a valve is shut, the button is disabled, and a line above it says to reopen every valve first.
+- A test may not be scrapped while a valve is shut. The button is then disabled, and a line above it says to reopen every valve first.
 - It asks first, and anything but **Scrap it** leaves the test as it was.
 - The test goes for good, with its readings, return flows and allowance, and the earlier tests stay as they were. A practice goes in the same way.
 - The first screen then shows, in every tab. The next test opens on Valves, with the allowance at 1.7, and is real unless she taps **Practice run**.
@@ -68,7 +64,7 @@ The least loss that's worth a walk is 100 L/h, so a leak under 100 L/h shows onl
 *The rest* is the row of several stretches that are still on supply. *The street* is the highest other row of the ranking that loses at least 100 L/h and isn't doubtful. Either may be missing. Once a valve has its reading, the banner gives the first of these that applies:
 
 1. **A drop isn't explained**, if the largest fall at a dry valve is at least 100 L/h, and is more than each row's loss. It names that valve, or on a tie the one that was shut first.
-2. **The worst is still ahead**, if the rest loses at least 100 L/h, and there's no street, or the rest ranks above it, or the rest loses more L/h than it. Any street is named after "So far". Once the readings have ended, the headline is **The worst wasn't reached**.
+2. **The worst is still ahead**, if the rest loses at least 100 L/h, and there's no street, or the rest ranks above it, or the rest loses more L/h than it. Any street is named after "So far". Once a valve has been reopened or the test has finished, the headline is **The worst wasn't reached**. A valve that was shut too soon doesn't change the headline, since she can still take it back.
 3. **Listen on** the street, if there is one. If it has a return loss, the detail gives that after "Confirmed".
 4. **A drop didn't come back**, if any row is doubtful. It's about the highest such row.
 5. **No clear leak**, if any row has a loss or the flow fell at a dry valve.
@@ -83,8 +79,9 @@ The map, the chart and Ranking mark a street only while she's told to listen on 
 ## Limits
 
 - The phone is held upright. There's no sideways layout.
-- A digit that's tapped twice types twice, even if it was a glove's bounce.
-- The notice to open a valve again isn't saved, so a reload dismisses it, as Escape does.
+- A digit that's tapped twice types twice, even if it was a glove's bounce. A bounce moves the allowance twice too.
+- At a desk, Enter repeats a digit that was just clicked.
+- Escape or a reload drops any question, even "Have you shut valve 5?", and the notice to open a valve again.
 - If two tabs save within a few milliseconds, one change may be lost. A tab that couldn't save keeps its own count, and its warning, once another tab has saved.
 - A question warns only of the return flows that its tab knew of when it asked. The valve is counted even if that discards one that another tab has saved since.
 - On a small phone, a long banner pushes the buttons that are below the valves out of sight, so she scrolls to them.
