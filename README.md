@@ -141,6 +141,7 @@ Of every tap, even on a button that's added later (app.stet, state.stet and note
 
 - They take the district's table of lengths, homes and routes as given, and say nothing of a call that panics.
 - The claims on taps rely on Stet's experimental model of a page, and on three small functions in state.stet that are only tested. `save` passes a change, and what her screen showed or she was asked about, to `Notebook.apply`, and the compiler checks that nothing else writes to the store. `is_reopening` reads the stage, and `is_count_known` whether the save is damaged.
+- The claim on answers excuses a reopening once she has begun reopening, and a start once the count is known, since those need no question. That a question which is already up gets no such excuse is only tested.
 - They know only the valves that she has tapped, and not which are really shut. The claims on taps don't cover the times in the valve log.
 - They begin with the figure that the keypad hands over. Turning her keys into that figure is only tested.
 - They don't cover what the browser keeps. "Kept", "stays" and "never lost" mean that no tap removes it. A full, cleared or damaged store can still lose a valve, a reading or the earlier tests, or undo a scrap, as "Limits" says.
