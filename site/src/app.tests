@@ -1,5 +1,5 @@
 import json
-import test_tabs { BrowserTab, css, open_tab, wait }
+import test_tabs { css, open_tab, wait }
 import ./advice
 import ./district { Valve }
 import ./driving {
@@ -8,6 +8,7 @@ import ./driving {
 }
 import ./examples { finished, short_night, stepped, two_am, walked_back }
 import ./notebook { Notebook }
+import ./planting { make_stale, open_on_night, open_on_text, reload_on, saved_text }
 import ./tally { Reading, Tally }
 
 with test_tabs
@@ -53,21 +54,16 @@ test "she's told if a valve is still shut but another tab has put its test away"
   expect first.is_visible("Valve 1 isn't counted as shut. Another tab has changed the test.")
 }
 
-// Saves as another tab would while this one is frozen, so that its screen is out of date.
-fn save_unheard(tab: BrowserTab, current: Tally) {
-  tab.store(:unsent, "step-test", json.encode(Notebook { current }), is_heard: false)
-}
-
 test "a stale tab can't finish a test in which another has shut a valve" {
   tab = open_with(["4.2"])
-  save_unheard(tab, stepped(4.20, [(1, 4.10)]))
+  make_stale(tab, stepped(4.20, [(1, 4.10)]))
   tap(tab, "Finish the test")
   expect shut_count(tab) == "1" and tab.is_visible("Start reopening")
 }
 
 test "a stale tab can't finish a blank test, which could then never begin" {
   tab = open_with(["4.2"])
-  save_unheard(tab, Tally())
+  make_stale(tab, Tally())
   tap(tab, "Finish the test")
   tap(tab, "Start the test")
   enter(tab, "4")
@@ -77,9 +73,7 @@ test "a stale tab can't finish a blank test, which could then never begin" {
 test "a phone on which an earlier build finished a blank test can begin another" {
   var blank = Tally()
   expect blank.finish(two_am())
-  tab = open_tab("/")
-  save_unheard(tab, blank)
-  tab.reload()
+  tab = open_on_night(blank)
   tap(tab, "New test")
   tap(tab, "Start the test")
   enter(tab, "4")
@@ -91,14 +85,14 @@ test "a stale tab counts its valve once, beside the one that the other tab has c
   tab = open_with(["4.2"])
   var waiting = stepped(4.20, [])
   expect waiting.shut(1, two_am())
-  save_unheard(tab, waiting)
+  make_stale(tab, waiting)
   tap_valve(tab, valve)
   expect shut_count(tab) == "{valve}" and shown(tab, ".toast").is_empty()
 }
 
 test "a stale tab says that a valve isn't counted if its test has been put away" {
   tab = open_with(["4.2"])
-  save_unheard(tab, Tally())
+  make_stale(tab, Tally())
   tap_valve(tab, 2)
   expect tab.is_visible("Valve 2 isn't counted as shut. Another tab has changed the test.")
 }
@@ -109,7 +103,7 @@ test "a stale tab's reading isn't scored to another valve, or dropped without a 
   var other = stepped(4.20, [])
   expect other.shut(5, two_am())
   if each(false, true) { expect other.record(4.10) }
-  save_unheard(tab, other)
+  make_stale(tab, other)
   enter(tab, "1")
   expect tab.count(css(".verdict.found")) == 0
   expect tab.is_visible(overtaken)
@@ -119,7 +113,7 @@ test "a stale tab's correction doesn't overwrite a reading of another test" {
   tab = open_with(["4.2", "4.1"])
   tap(tab, "Readings")
   tap(tab, css("#reading-1"))
-  save_unheard(tab, stepped(9.20, [(5, 9.10)]))
+  make_stale(tab, stepped(9.20, [(5, 9.10)]))
   enter(tab, "4")
   expect shown(tab, ".reading strong") == ["9.20", "9.10"] and tab.is_visible(overtaken)
 }
@@ -127,7 +121,7 @@ test "a stale tab's correction doesn't overwrite a reading of another test" {
 test "a stale tab that was reopening takes no valve out of another test's count" {
   tab = open_with(["4.2", "4.1"])
   tap(tab, "Start reopening")
-  save_unheard(tab, stepped(9.20, [(1, 9.10), (2, 8.00)]))
+  make_stale(tab, stepped(9.20, [(1, 9.10), (2, 8.00)]))
   tap_valve(tab, 1)
   expect shut_count(tab) == "2" and tab.is_visible(overtaken)
 
@@ -139,7 +133,7 @@ test "a stale tab that was reopening takes no valve out of another test's count"
 
 test "a stale tab's start doesn't offer to replace the starting flow of a test that's under way" {
   tab = open_tab("/")
-  save_unheard(tab, stepped(9.20, [(5, 9.10)]))
+  make_stale(tab, stepped(9.20, [(5, 9.10)]))
   tap(tab, each("Practice run", "Start the test"))
   expect not tab.is_visible("Save reading") and tab.is_visible(overtaken)
 }
@@ -157,7 +151,7 @@ test "two tabs can't both enter the same return flow" {
 test "a stale tab's return flow is refused, even if the other test has one due" {
   tab = open_short_night()
   tap_valve(tab, 2)
-  save_unheard(tab, walked_back(stepped(9.20, [(5, 9.10), (7, 8.00)]), [none]))
+  make_stale(tab, walked_back(stepped(9.20, [(5, 9.10), (7, 8.00)]), [none]))
   enter(tab, "2.43")
   expect tab.is_visible(overtaken) and tab.is_visible("Enter flow")
 }
@@ -167,14 +161,14 @@ test "a stale tab's correction doesn't overwrite another tab's return flow" {
   step(tab, 2, "2.43")
   tap(tab, "Readings")
   tap(tab, css("#return-1"))
-  save_unheard(tab, walked_back(short_night(), [2.44]))
+  make_stale(tab, walked_back(short_night(), [2.44]))
   enter(tab, "2")
   expect shown(tab, ".return-flow strong") == ["2.44"] and tab.is_visible(overtaken)
 }
 
 test "a stale tab's valve is counted, though that discards a closing flow which it hasn't seen" {
   tab = open_short_night()
-  save_unheard(tab, walked_back(short_night(), [2.43, 2.68]))
+  make_stale(tab, walked_back(short_night(), [2.43, 2.68]))
   tap_valve(tab, 5)
   tap(tab, "It's shut")
   tap(tab, "Readings")
@@ -183,7 +177,7 @@ test "a stale tab's valve is counted, though that discards a closing flow which 
 
 test "a stale tab whose reopening is refused asks for no return flow" {
   tab = open_short_night()
-  save_unheard(tab, walked_back(short_night(), [none]))
+  make_stale(tab, walked_back(short_night(), [none]))
   tap_valve(tab, 1)
   expect shut_count(tab) == "1" and tab.is_visible(overtaken) and not tab.is_visible("Skip")
 }
@@ -191,10 +185,10 @@ test "a stale tab whose reopening is refused asks for no return flow" {
 test "a stale tab doesn't scrap a test that she hasn't seen" {
   tab = open_with(["4.2"])
   ask_to_scrap(tab)
-  save_unheard(tab, each(stepped(9.20, []), stepped(4.20, [(1, 4.10)])))
-  saved = tab.stored(:unsent, "step-test")
+  make_stale(tab, each(stepped(9.20, []), stepped(4.20, [(1, 4.10)])))
+  saved = saved_text(tab)
   tap(tab, "Scrap it")
-  expect tab.is_visible(overtaken) and tab.stored(:unsent, "step-test") == saved
+  expect tab.is_visible(overtaken) and saved_text(tab) == saved
 }
 
 test "a question that was left up doesn't scrap the test that another tab has begun since" {
@@ -289,8 +283,7 @@ test "she's warned if the phone can't save that a test was scrapped" {
 
 test "a saved test that can't be read doesn't pass for one with no valve shut" {
   tab = open_with(["4.2", "4.1"])
-  tab.store(:unsent, "step-test", "damaged")
-  tab.reload()
+  reload_on(tab, "damaged")
   expect tab.has_text(css(".welcome [role=alert]"), "Check every valve by hand.")
 }
 
@@ -299,8 +292,7 @@ const unknown_count: List<Text> = ["? valves shut", "Check every valve by hand."
 test "the count is unknown after a damaged save, until she says that every valve is open" {
   start = each("Practice run", "Start the test")
   tab = open_with(["4.2", "4.1"])
-  tab.store(:unsent, "step-test", each("damaged", ""))
-  tab.reload()
+  reload_on(tab, each("damaged", ""))
   expect shown(tab, ".count, .supply span") == unknown_count
   tap(tab, start)
   tap(tab, "Not checked")
@@ -313,9 +305,7 @@ test "the count is unknown after a damaged save, until she says that every valve
 }
 
 test "scrapping the test that replaced a damaged save leaves the count known" {
-  tab = open_tab("/")
-  tab.store(:unsent, "step-test", "damaged")
-  tab.reload()
+  tab = open_on_text("damaged")
   tap(tab, "Start the test")
   tap(tab, "All open")
   enter(tab, "4")
@@ -324,9 +314,7 @@ test "scrapping the test that replaced a damaged save leaves the count known" {
 }
 
 test "one valve that's open again doesn't make the count known after a damaged save" {
-  tab = open_tab("/")
-  tab.store(:unsent, "step-test", "damaged")
-  tab.reload()
+  tab = open_on_text("damaged")
   tap(tab, css(".marker", text: "5"))
   expect tab.is_visible("Open valve 5 again") and shut_count(tab) == "?"
   tap(tab, "It's open")
@@ -348,9 +336,7 @@ test "wherever a save with a shut valve is cut short, stray taps never get her a
   strays: StrayTaps,
 ) {
   whole = json.encode(Notebook { current: stepped(4.20, [(1, 4.10)]) })
-  tab = open_tab("/")
-  tab.store(:unsent, "step-test", whole.first_bytes(cut % whole.size))
-  tab.reload()
+  tab = open_on_text(whole.first_bytes(cut % whole.size))
 
   targets: List<Text> = ["Practice run", "Start the test", css(".marker", text: "1"), css("h1")]
   for stray in strays {
@@ -375,9 +361,7 @@ test "whatever was saved, the map, the chart, the report and the list follow the
     if row.valve is some(valve) { columns.push("V{valve}") }
   }
 
-  tab = open_tab("/")
-  save_unheard(tab, night)
-  tab.reload()
+  tab = open_on_night(night)
   headline = shown(tab, ".verdict h2")
   sentences = shown(tab, ".verdict p").join(" ")
   expect headline[0].starts_with("Listen on") != streets.is_empty()
@@ -399,9 +383,7 @@ test "whatever the readings, no screen puts a hyphen before a figure" (
   returns: List<Reading?>,
 ) {
   set_time_limit(120s)
-  tab = open_tab("/")
-  save_unheard(tab, finished(start, steps, returns))
-  tab.reload()
+  tab = open_on_night(finished(start, steps, returns))
 
   targets: List<Text> = ["Ranking", "Readings", "Valves", "See the report", "Copy as text"]
   for target in targets {

@@ -1,10 +1,9 @@
 // What the header says beside the count, when a street may still be dry.
-import json
-import test_tabs { BrowserTab, css, open_tab, wait }
+import test_tabs { BrowserTab, css }
 import ./district { Valve }
 import ./driving { correct_return, open_short_night, shown, step, tap }
 import ./examples { finished }
-import ./notebook { Notebook }
+import ./planting { open_on_night, reload_on }
 import ./tally { Reading }
 
 with test_tabs
@@ -60,8 +59,7 @@ test "the warning of a failed or a damaged save comes before that of a dry stree
   tap(tab, "Finish the test")
   expect shown(tab, ".supply span") == ["This phone can't save. Write down the shut valves."]
   tab.set_storage_full(false)
-  tab.store(:unsent, "step-test", "damaged")
-  tab.reload()
+  reload_on(tab, "damaged")
   expect shown(tab, header) == ["? valves shut", "Check every valve by hand."]
 }
 
@@ -77,10 +75,7 @@ test "whatever the flows, the header warns of a dry street exactly when the rest
   closing: Reading?,
 ) {
   set_time_limit(120s)
-  night = finished(start, [(valve, reading)], [closing])
-  tab = open_tab("/")
-  tab.store(:unsent, "step-test", json.encode(Notebook { current: night }))
-  wait(1s)
+  tab = open_on_night(finished(start, [(valve, reading)], [closing]))
   expect_header_to_agree(tab)
 
   // The header stays in sight above a report, even that of an earlier test.

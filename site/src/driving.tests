@@ -96,6 +96,22 @@ pub fn reopen_and_finish(tab: BrowserTab, valves: [Int]) {
   tap(tab, "Finish the test")
 }
 
+pub type When = now | once_put_away | after_a_reload
+
+// Opens the report of a finished test. Once that's put away, this opens the oldest in the list.
+pub fn open_report(tab: BrowserTab, when: When) {
+  if when == :now {
+    tap(tab, "See the report")
+    return
+  }
+
+  tap(tab, "New test")
+  if when == :after_a_reload { tab.reload() }
+  listed = shown(tab, ".earlier:last-child span")
+  tap(tab, css(".earlier:last-child"))
+  expect shown(tab, ".report h2") == listed
+}
+
 pub fn ask_to_scrap(tab: BrowserTab) {
   tap(tab, "Readings")
   tap(tab, "Scrap this test")

@@ -18,14 +18,19 @@ pub fn stepped(start: Reading, steps: [(Valve, Reading)]) -> Tally {
   night
 }
 
-// Like `stepped`, but it skips a valve that's already shut, and then reopens them all and finishes.
-pub fn finished(start: Reading, steps: [(Valve, Reading)], returns: [Reading?]) -> Tally {
+// Generated steps may name a valve twice, so this skips one that's already shut.
+pub fn stepped_without_repeats(start: Reading, steps: [(Valve, Reading)]) -> Tally {
   var night = stepped(start, [])
   for (valve, reading) in steps {
     if night.shut(valve, two_am()) { expect night.record(reading) }
   }
 
-  night = walked_back(night, returns)
+  night
+}
+
+// Takes these steps and return flows, reopens any valves that are left, and finishes.
+pub fn finished(start: Reading, steps: [(Valve, Reading)], returns: [Reading?]) -> Tally {
+  var night = walked_back(stepped_without_repeats(start, steps), returns)
   for valve in night.shut_valves() { expect night.reopen(valve, two_am()) }
   expect night.finish(two_am())
   night

@@ -1,7 +1,8 @@
-import test_tabs { css, open_tab }
+import test_tabs { css }
 import ./driving {
   enter, key_in, open_short_night, open_with, shown, shut_count, step, tap, tap_valve,
 }
+import ./planting { open_on_text }
 
 with test_tabs
 
@@ -101,9 +102,7 @@ test "a test that was saved before there were return flows offers the one that's
     + `{"valve":1,"shut_at":"2027-01-08T02:00:00.000Z"},`
     + `{"valve":2,"shut_at":"2027-01-08T02:05:00.000Z","reopened_at":"2027-01-08T02:10:00.000Z"}`
     + `],"allowance":1.7},"earlier":[]}`
-  tab = open_tab("/")
-  tab.store(:unsent, "step-test", saved)
-  tab.reload()
+  tab = open_on_text(saved)
   expect shut_count(tab) == "1"
   tap(tab, "Enter flow")
   expect tab.is_visible("It was 2.45 m³/h on the way out")

@@ -1,12 +1,11 @@
 // These measure the page, so they run in Chromium.
-import json
-import test_tabs { BrowserTab, css, open_blank_tab, open_tab, wait }
+import test_tabs { BrowserTab, css, open_tab, wait }
 import ./driving {
   enter, key_in, open_whole_night, open_with, reopen_and_finish, shown, shut_count, step, tap,
   tap_valve, walk_back_short_night,
 }
 import ./examples { night_across, troubled_night, two_am }
-import ./notebook { Notebook }
+import ./planting { open_on_night }
 
 with test_tabs
 
@@ -136,26 +135,13 @@ test "the widest return loss fits beside the report's widest figures" {
 
 test "a valve log with dates and the widest flow fits a small phone" {
   set_time_limit(120s)
-  tab = open_blank_tab()
-  tab.set_language(each("en-US", "en-GB", "en-CA"))
+  tab = open_on_night(night_across(two_am() - 2h), language: each("en-US", "en-GB", "en-CA"))
   tab.resize(360, 640)
-  tab.visit("/")
-  night = night_across(two_am() - 2h)
-  tab.store(:unsent, "step-test", json.encode(Notebook { current: night }))
-  wait(1s)
   tap(tab, "See the report")
   expect shown(tab, ".log td").count(cell => cell.contains("2027")) == 3
   expect shown(tab, ".log td").last() == "999.99 (rose)"
   expect not tab.overflows_horizontally(css(".contents, .log, .log :is(th, td)"))
   check_screen(tab)
-}
-
-fn open_troubled_night() -> BrowserTab {
-  tab = open_tab("/")
-  tab.resize(360, 640)
-  tab.store(:unsent, "step-test", json.encode(Notebook { current: troubled_night() }))
-  tab.reload()
-  tab
 }
 
 fn expect_valves_in_sight(tab: BrowserTab) {
@@ -169,7 +155,8 @@ fn expect_valves_in_sight(tab: BrowserTab) {
 }
 
 test "a banner with every warning leaves the valves in sight, and she can read all of it" {
-  tab = open_troubled_night()
+  tab = open_on_night(troubled_night())
+  tab.resize(360, 640)
   expect tab.count(css(".verdict .risen")) == 4
   expect_valves_in_sight(tab)
   banner = tab.bounding_box(css(".verdict"))
@@ -186,7 +173,8 @@ test "a banner with every warning leaves the valves in sight, and she can read a
 
 test "large return flows and losses fit a small phone, and their buttons suit a glove" {
   set_time_limit(120s)
-  tab = open_troubled_night()
+  tab = open_on_night(troubled_night())
+  tab.resize(360, 640)
   targets: List<Text> = [
     "Ranking", "Readings", css("#return-0"), "Close the keypad", "Valves", "Finish the test",
     "See the report",

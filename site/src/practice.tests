@@ -1,9 +1,9 @@
-import json
 import test_tabs { open_tab }
 import ./advice
 import ./driving { enter_the_call, reopen_and_finish, shown, tap, tap_valve }
 import ./examples { stepped }
 import ./notebook { Notebook }
+import ./planting { open_on }
 import ./tally { Reading }
 
 test "wherever the leak is, she's sent there as soon as it's cut off, and never anywhere else" {
@@ -54,13 +54,7 @@ test "a real test that follows an abandoned practice is real" with test_tabs {
 
 test "Sam calls the return flows too, which confirm the hidden leak" with test_tabs {
   leak = district.stretch_behind(each(1..=8))
-  tab = open_tab("/")
-  tab.store(:unsent, "step-test", json.encode(Notebook {
-    current: stepped(meter(leak, []), []),
-    practice_leak: leak,
-  }))
-
-  tab.reload()
+  tab = open_on(Notebook { current: stepped(meter(leak, []), []), practice_leak: leak })
   for valve in 1..=8 {
     tap_valve(tab, valve)
     enter_the_call(tab)

@@ -1,6 +1,6 @@
 // A question that's left up in one tab, while another tab carries on.
 import json
-import test_tabs { BrowserTab, css, open_tab, wait }
+import test_tabs { BrowserTab, css, open_tab }
 import ./district
 import ./driving {
   enter, open_with, overtaken, reopen_and_finish, reopen_and_skip, shown, shut_count, step, tap,
@@ -8,6 +8,7 @@ import ./driving {
 }
 import ./examples { finished, short_night, stepped, walked_back }
 import ./notebook { Notebook }
+import ./planting { open_on_night, open_on_text, save_in_another_tab, saved_text }
 
 with test_tabs
 
@@ -46,9 +47,7 @@ test "an old question takes no valve out of a later test" {
 }
 
 test "an old 'Is every valve open?' doesn't offer to replace a real starting flow" {
-  first = open_tab("/")
-  first.store(:unsent, "step-test", "damaged")
-  first.reload()
+  first = open_on_text("damaged")
   tap(first, "Practice run")
   second = open_tab("/")
   tap(second, "Start the test")
@@ -81,23 +80,17 @@ test "she can answer afresh after a refusal, and an old question still counts a 
   }
 }
 
-fn store(tab: BrowserTab, book: Notebook, is_heard: Bool = true) {
-  tab.store(:unsent, "step-test", json.encode(book), is_heard: is_heard)
-  wait(1s)
-}
-
 // Each way to a question whose answer puts no valve in the count.
 type Question = wrong_valve | take_back | reopened | reopened_on_map | scrap | start | practice
 
-// Brings up the question, and returns the answer that goes ahead.
-fn ask(tab: BrowserTab, question: Question) -> Text {
-  match question {
-    :scrap => store(tab, Notebook { current: stepped(4.20, []) })
-    :start | :practice => tab.store(:unsent, "step-test", "damaged")
-    else => store(tab, Notebook { current: short_night() })
+// Returns a tab with the question up, and the answer that goes ahead.
+fn open_at(question: Question) -> (BrowserTab, Text) {
+  tab = match question {
+    :scrap => open_on_night(stepped(4.20, []))
+    :start | :practice => open_on_text("damaged")
+    else => open_on_night(short_night())
   }
 
-  tab.reload()
   taps: List<Text> = match question {
     :wrong_valve => [css("#valve-3"), "Wrong valve"]
     :take_back => ["Readings", "Take back valve 2"]
@@ -110,44 +103,45 @@ fn ask(tab: BrowserTab, question: Question) -> Text {
 
   for target in taps { tap(tab, target) }
   match question {
-    :scrap => "Scrap it"
-    :start | :practice => "All open"
-    else => "It's open"
+    :scrap => (tab, "Scrap it")
+    :start | :practice => (tab, "All open")
+    else => (tab, "It's open")
   }
 }
 
 test "whatever another tab has saved since a question appeared, the answer changes nothing" {
   set_time_limit(120s)
-  tab = open_tab("/")
-  answer = ask(tab, each(Question.all))
+  (tab, answer) = open_at(each(Question.all))
   since = each(
     Notebook { current: stepped(2.69, [(1, 2.45), (2, 1.01)]) },
     Notebook { current: stepped(2.69, [(1, 2.45), (2, 1.00), (3, 0.90)]) },
     Notebook { current: stepped(9.20, []), practice_leak: district.stretch_behind(3) },
     Notebook { earlier: [finished(2.69, [(1, 2.45)], [])] },
   )
-  store(tab, since, is_heard: each(true, false))
+  save_in_another_tab(tab, since, is_heard: each(true, false))
   tap(tab, answer)
-  expect tab.stored(:unsent, "step-test") == json.encode(since)
+  expect saved_text(tab) == json.encode(since)
   expect tab.is_visible(overtaken) and not tab.is_visible("Save reading")
 }
 
 test "another tab that only looks doesn't get an answer refused" {
-  tab = open_tab("/")
-  answer = ask(tab, each(Question.all))
-  saved = tab.stored(:unsent, "step-test")
+  (tab, answer) = open_at(each(Question.all))
+  saved = saved_text(tab)
   open_tab("/").reload()
   tap(tab, answer)
   expect shown(tab, ".toast").is_empty()
-  expect tab.stored(:unsent, "step-test") != saved or tab.is_visible("Save reading")
+  expect saved_text(tab) != saved or tab.is_visible("Save reading")
 }
 
 test "a valve that she says is shut is counted, whatever another tab has saved since" {
   (valve, answer) = each((2, "Still shut"), (5, "It's shut"))
-  tab = open_tab("/")
-  store(tab, Notebook { current: walked_back(short_night(), [none]) })
+  tab = open_on_night(walked_back(short_night(), [none]))
   tap_valve(tab, valve)
-  store(tab, Notebook { current: finished(9.20, [(2, 3.00)], []) }, is_heard: each(true, false))
+  save_in_another_tab(
+    tab,
+    Notebook { current: finished(9.20, [(2, 3.00)], []) },
+    is_heard: each(true, false),
+  )
   tap(tab, answer)
   expect shown(tab, ".valve.shut strong") == ["{valve}"] and shown(tab, ".toast").is_empty()
 }

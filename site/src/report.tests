@@ -1,29 +1,24 @@
-import json
-import test_tabs { BrowserTab, css, open_blank_tab, open_tab, wait }
+import test_tabs { BrowserTab, css, wait }
 import time
 import ./district { Valve }
 import ./driving {
-  enter, finish_short_night, open_short_night, open_with, reopen_and_finish, reopen_and_skip, shown,
-  step, tap,
+  When, enter, finish_short_night, open_report, open_short_night, open_with, reopen_and_finish,
+  reopen_and_skip, shown, step, tap,
 }
 import ./examples { finished, night_across, stepped, two_am }
 import ./notebook { Notebook }
+import ./planting { open_on, open_on_night, open_on_text }
 import ./tally { Reading }
 
 with test_tabs
 
-// Opens the report of a test that had a rise, and whose last valve never got its reading.
-fn open_report() -> BrowserTab {
+// This test had a rise, and its last valve never got its reading.
+fn uneven_night() -> Tally {
   var night = stepped(2.00, [(2, 1.20), (1, 1.25)])
   expect night.shut(5, two_am() + 10m)
   for at, valve in night.shut_valves() { expect night.reopen(valve, two_am() + 30m + 1m * at) }
   expect night.finish(two_am() + 45m)
-
-  tab = open_tab("/")
-  tab.store(:unsent, "step-test", json.encode(Notebook { current: night }))
-  wait(1s)
-  tap(tab, "See the report")
-  tab
+  night
 }
 
 // Returns the rows of one of the report's tables.
@@ -33,7 +28,8 @@ fn rows(tab: BrowserTab, table: Str) -> List<Text> {
 }
 
 test "the report logs when each valve was shut and reopened" {
-  tab = open_report()
+  tab = open_on_night(uneven_night())
+  tap(tab, "See the report")
   expect rows(tab, ".log") == [
     "2 | 2:00 AM | 2:30 AM | 1.20",
     "1 | 2:00 AM | 2:31 AM | 1.25 (rose)",
@@ -49,23 +45,6 @@ test "a day without water doesn't read as ten minutes" {
   expect rows(tab, ".log") == ["1 | 9:00 AM | Mar 2, 2027, 9:10 AM | 2.45"]
 }
 
-// Opens a test's report on a phone in this time zone, before or after the test is put away.
-fn open_in_zone(night: Tally, zone: Str, is_earlier: Bool = false) -> BrowserTab {
-  tab = open_blank_tab()
-  tab.set_time_zone(zone)
-  tab.visit("/")
-  tab.store(:unsent, "step-test", json.encode(Notebook { current: night }))
-  wait(1s)
-  if is_earlier {
-    tap(tab, "New test")
-    tap(tab, css(".earlier"))
-  } else {
-    tap(tab, "See the report")
-  }
-
-  tab
-}
-
 fn copied_log(tab: BrowserTab) -> List<Text> {
   tap(tab, "Copy as text")
   copied = (tab.copied() else "").replace("\u{202f}", " ")
@@ -79,7 +58,8 @@ test "a time after midnight by the phone's calendar gives its date, on screen an
     ("America/Los_Angeles", "2027-03-02T00:00:00-08:00"),
   )
   night = night_across(time.parse(midnight) else panic("that's a time"))
-  tab = open_in_zone(night, zone, is_earlier: each(false, true))
+  tab = open_on_night(night, zone: zone)
+  open_report(tab, each(When.all))
   expect shown(tab, ".report .quiet") == ["Heron Reach, Mar 1, 2027, 11:50 PM"]
   expect rows(tab, ".log") == [
     "1 | 11:50 PM | Mar 2, 2027, 11:55 PM | 2.45",
@@ -123,7 +103,8 @@ test "whenever a valve is worked, the log gives the date unless it's the report'
     spelled(clock, time.date(clock) != time.date(began + 1h * offset))
   })
 
-  tab = open_in_zone(night, zone, is_earlier: true)
+  tab = open_on_night(night, zone: zone)
+  open_report(tab, :once_put_away)
   expect rows(tab, ".log")
     == [1, 2].map(valve => "{valve} | {times[valve - 1]} | {times[2]} | not read")
   expect copied_log(tab) == [1, 2].map(
@@ -132,7 +113,8 @@ test "whenever a valve is worked, the log gives the date unless it's the report'
 }
 
 test "the report can be copied as a message" {
-  tab = open_report()
+  tab = open_on_night(uneven_night())
+  tap(tab, "See the report")
   tap(tab, "Copy as text")
   expect tab.copied()?.replace("\u{202f}", " ") == """
     Step test of Heron Reach, Jan 8, 2027, 2:00 AM
@@ -196,9 +178,7 @@ test "however late the last taps come, every date that's shown is that of the re
   expect night.reopen(1, reopened_at)
   expect night.finish(reopened_at + 1h * hours_to_finish)
 
-  tab = open_tab("/")
-  tab.store(:unsent, "step-test", json.encode(Notebook { earlier: [night] }))
-  wait(1s)
+  tab = open_on(Notebook { earlier: [night] })
   tap(tab, css(".earlier"))
   tap(tab, "Copy as text")
   dated = shown(tab, ".earlier small, .report .quiet") + [tab.copied() else ""]
@@ -208,13 +188,7 @@ test "however late the last taps come, every date that's shown is that of the re
 test "the report gives both figures for each row, on screen and as copied, now or later" {
   tab = open_with(["2.69", "2.45"])
   reopen_and_finish(tab, [1])
-  if each(false, true) {
-    tap(tab, "New test")
-    tap(tab, css(".earlier span", text: "The worst wasn't reached"))
-  } else {
-    tap(tab, "See the report")
-  }
-
+  open_report(tab, each(When.all))
   expect shown(tab, ".report h2") == ["The worst wasn't reached"]
   expect tab.has_text(css(".report"), "So far: Larkfield, 175 L/h.")
   expect rows(tab, ".losses") == ["Larkfield | 175 | 417", "8 stretches not cut off | 1,495 | 401"]
@@ -237,9 +211,7 @@ test "whatever was saved, the report shows its whole ranking, and copies the row
 ) {
   set_time_limit(120s)
   night = finished(start, steps, flows_back)
-  tab = open_tab("/")
-  tab.store(:unsent, "step-test", json.encode(Notebook { earlier: [night] }))
-  wait(1s)
+  tab = open_on(Notebook { earlier: [night] })
   tap(tab, css(".earlier"))
   on_screen = rows(tab, ".losses")
   expect on_screen == scores.ranking(night).map(row => {
@@ -265,14 +237,7 @@ test "whatever was saved, the report shows its whole ranking, and copies the row
 
 test "the report gives the return losses and every return flow, now or later" {
   tab = finish_short_night()
-  if each(false, true) {
-    tap(tab, "New test")
-    tab.reload()
-    tap(tab, css(".earlier"))
-  } else {
-    tap(tab, "See the report")
-  }
-
+  open_report(tab, each(When.all))
   expect tab.has_text(css(".report"), "The closing flow was 2.68 m³/h.")
   expect rows(tab, ".losses") == [
     "Quarry Close Return loss 1,389 L/h | 1,409 | 7,828",
@@ -283,10 +248,7 @@ test "the report gives the return losses and every return flow, now or later" {
 }
 
 test "a doubtful row is marked in the report, on screen and as copied" {
-  tab = open_tab("/")
-  night = finished(2.69, [(1, 2.45), (2, 1.00)], [1.05, 1.29])
-  tab.store(:unsent, "step-test", json.encode(Notebook { current: night }))
-  wait(1s)
+  tab = open_on_night(finished(2.69, [(1, 2.45), (2, 1.00)], [1.05, 1.29]))
   tap(tab, "See the report")
   expect rows(tab, ".losses")[0] == "Quarry Close Return loss 9 L/h Doubtful | 1,409 | 7,828"
   tap(tab, "Copy as text")
@@ -327,16 +289,8 @@ test "a test that was finished before there were return flows has none" {
   saved = `{"readings":[2.69,2.45],"closures":[`
     + `{"valve":1,"shut_at":"2027-01-08T02:00:00.000Z","reopened_at":"2027-01-08T02:10:00.000Z"}`
     + `],"finished_at":"2027-01-08T02:15:00.000Z","allowance":1.7}`
-  tab = open_tab("/")
-  tab.store(:unsent, "step-test", `{"current":` + saved + `,"earlier":[` + saved + `]}`)
-  tab.reload()
-  if each(false, true) {
-    tap(tab, "New test")
-    tap(tab, css(".earlier:last-child"))
-  } else {
-    tap(tab, "See the report")
-  }
-
+  tab = open_on_text(`{"current":` + saved + `,"earlier":[` + saved + `]}`)
+  open_report(tab, each(When.all))
   expect tab.has_text(css(".report"), "No closing flow was taken.")
   expect tab.count(css(".returns, .return-loss")) == 0
 }

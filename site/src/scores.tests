@@ -1,4 +1,4 @@
-import ./examples { stepped, two_am, whole_night }
+import ./examples { stepped, stepped_without_repeats, two_am, whole_night }
 
 test "a drop is scored to the stretch that was cut off, less what its homes use" {
   score = score_at(whole_night(), 1)
@@ -48,11 +48,6 @@ test "whatever she shuts, each stretch is ranked exactly once" (
   start: Reading,
   steps: List<(Valve, Reading)>,
 ) {
-  var night = stepped(start, [])
-  for (valve, reading) in steps {
-    if night.shut(valve, two_am()) { expect night.record(reading) }
-  }
-
-  ranked = ranking(night).flat_map(score => score.stretches)
+  ranked = ranking(stepped_without_repeats(start, steps)).flat_map(score => score.stretches)
   expect ranked.sorted_by(stretch => Int(stretch)) == Stretch.all
 }
