@@ -3,8 +3,9 @@ import test_tabs { css, open_tab, wait }
 import ./advice
 import ./district { Valve }
 import ./driving {
-  ask_to_scrap, enter, key_in, open_short_night, open_with, overtaken, reopen_and_finish, scrap,
-  shown, shut_count, step, tap, tap_valve,
+  ask_to_scrap, banner_box, banner_sentences, enter, header_lines, headline, key_in,
+  open_short_night, open_with, overtaken, reopen_and_finish, scrap, shown, shut_count, step, tap,
+  tap_valve,
 }
 import ./examples { finished, short_night, stepped, two_am, walked_back }
 import ./notebook { Notebook }
@@ -15,11 +16,11 @@ with test_tabs
 
 test "the counter follows each valve from the moment that it's tapped" {
   tab = open_with(["4.2"])
-  expect shown(tab, ".count, .supply span") == ["0 valves shut", "Every home has water"]
+  expect shown(tab, header_lines) == ["0 valves shut", "Every home has water"]
   step(tab, 1, "4.1")
   wait(5m)
   tap_valve(tab, 3)
-  expect shown(tab, ".count, .supply span")
+  expect shown(tab, header_lines)
     == ["2 valves shut", "123 homes without water", "First shut: 5 minutes ago"]
 }
 
@@ -105,7 +106,7 @@ test "a stale tab's reading isn't scored to another valve, or dropped without a 
   if each(false, true) { expect other.record(4.10) }
   make_stale(tab, other)
   enter(tab, "1")
-  expect tab.count(css(".verdict.found")) == 0
+  expect tab.count(css("{banner_box}.found")) == 0
   expect tab.is_visible(overtaken)
 }
 
@@ -293,15 +294,15 @@ test "the count is unknown after a damaged save, until she says that every valve
   start = each("Practice run", "Start the test")
   tab = open_with(["4.2", "4.1"])
   reload_on(tab, each("damaged", ""))
-  expect shown(tab, ".count, .supply span") == unknown_count
+  expect shown(tab, header_lines) == unknown_count
   tap(tab, start)
   tap(tab, "Not checked")
   tab.reload()
-  expect shown(tab, ".count, .supply span") == unknown_count
+  expect shown(tab, header_lines) == unknown_count
   tap(tab, start)
   tap(tab, "All open")
   enter(tab, "4")
-  expect shown(tab, ".count, .supply span") == ["0 valves shut", "Every home has water"]
+  expect shown(tab, header_lines) == ["0 valves shut", "Every home has water"]
 }
 
 test "scrapping the test that replaced a damaged save leaves the count known" {
@@ -310,7 +311,7 @@ test "scrapping the test that replaced a damaged save leaves the count known" {
   tap(tab, "All open")
   enter(tab, "4")
   scrap(tab)
-  expect shown(tab, ".count, .supply span") == ["0 valves shut", "Every home has water"]
+  expect shown(tab, header_lines) == ["0 valves shut", "Every home has water"]
 }
 
 test "one valve that's open again doesn't make the count known after a damaged save" {
@@ -318,7 +319,7 @@ test "one valve that's open again doesn't make the count known after a damaged s
   tap(tab, css(".marker", text: "5"))
   expect tab.is_visible("Open valve 5 again") and shut_count(tab) == "?"
   tap(tab, "It's open")
-  expect shown(tab, ".count, .supply span") == unknown_count
+  expect shown(tab, header_lines) == unknown_count
 }
 
 test "another tab's start doesn't dismiss the notice to open a valve again" {
@@ -345,7 +346,7 @@ test "wherever a save with a shut valve is cut short, stray taps never get her a
     wait(1s)
   }
 
-  expect shown(tab, ".count, .supply span") == unknown_count
+  expect shown(tab, header_lines) == unknown_count
 }
 
 test "whatever was saved, the map, the chart, the report and the list follow the banner" (
@@ -362,9 +363,9 @@ test "whatever was saved, the map, the chart, the report and the list follow the
   }
 
   tab = open_on_night(night)
-  headline = shown(tab, ".verdict h2")
-  sentences = shown(tab, ".verdict p").join(" ")
-  expect headline[0].starts_with("Listen on") != streets.is_empty()
+  given = shown(tab, headline)
+  sentences = shown(tab, banner_sentences).join(" ")
+  expect given[0].starts_with("Listen on") != streets.is_empty()
   expect shown(tab, ".map .suspect text") == streets
   tap(tab, "Readings")
   expect shown(tab, ".staircase g:has(.worst) text") == columns
@@ -372,9 +373,9 @@ test "whatever was saved, the map, the chart, the report and the list follow the
   tap(tab, "New test")
   if steps.is_empty() { return }
 
-  expect shown(tab, ".earlier span") == headline
+  expect shown(tab, ".earlier span") == given
   tap(tab, css(".earlier"))
-  expect shown(tab, ".report h2") == headline and tab.has_text(css(".report"), sentences)
+  expect shown(tab, ".report h2") == given and tab.has_text(css(".report"), sentences)
 }
 
 test "whatever the readings, no screen puts a hyphen before a figure" (

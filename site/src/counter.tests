@@ -1,14 +1,13 @@
 // What the header says beside the count, when a street may still be dry.
 import test_tabs { BrowserTab, css }
 import ./district { Valve }
-import ./driving { correct_return, open_short_night, shown, step, tap }
+import ./driving { correct_return, header_lines, open_short_night, shown, step, tap }
 import ./examples { finished }
 import ./planting { open_on_night, reload_on }
 import ./tally { Reading }
 
 with test_tabs
 
-const header = ".count, .supply span"
 const may_be_dry = "A street may still be dry"
 const all_clear = "Every home has water"
 
@@ -22,19 +21,19 @@ fn walk_back_too_low() -> BrowserTab {
 
 test "the header warns of a dry street from a closing flow 200 L/h low, until the next test" {
   tab = walk_back_too_low()
-  expect shown(tab, header) == ["0 valves shut", may_be_dry]
+  expect shown(tab, header_lines) == ["0 valves shut", may_be_dry]
   cases = [("2.49", may_be_dry), ("2.50", all_clear), ("2.89", all_clear), ("1.29", may_be_dry)]
   for (closing, supply) in cases {
     correct_return(tab, 0, closing)
-    expect shown(tab, header) == ["0 valves shut", supply]
+    expect shown(tab, header_lines) == ["0 valves shut", supply]
     expect tab.is_visible(css("header.may-be-dry .caution")) == (supply == may_be_dry)
   }
 
   tap(tab, "Valves")
   tap(tab, "Finish the test")
-  expect shown(tab, header) == ["0 valves shut", may_be_dry]
+  expect shown(tab, header_lines) == ["0 valves shut", may_be_dry]
   tap(tab, "New test")
-  expect shown(tab, header) == ["0 valves shut", all_clear]
+  expect shown(tab, header_lines) == ["0 valves shut", all_clear]
 }
 
 test "that warning is wholly in sight on each screen of a small phone, and after a reload" {
@@ -45,7 +44,7 @@ test "that warning is wholly in sight on each screen of a small phone, and after
   for screen in ["Ranking", "Readings", "Valves"] {
     tap(tab, screen)
     tab.scroll_by(css("header"), 0.0, 2000.0)
-    expect shown(tab, header) == ["0 valves shut", may_be_dry]
+    expect shown(tab, header_lines) == ["0 valves shut", may_be_dry]
     bar = tab.bounding_box(css("header"))
     warning = tab.bounding_box(css(".supply span"))
     expect bar.y == 0.0 and 0.0 <= warning.y and warning.y + warning.height <= bar.height
@@ -60,12 +59,13 @@ test "the warning of a failed or a damaged save comes before that of a dry stree
   expect shown(tab, ".supply span") == ["This phone can't save. Write down the shut valves."]
   tab.set_storage_full(false)
   reload_on(tab, "damaged")
-  expect shown(tab, header) == ["? valves shut", "Check every valve by hand."]
+  expect shown(tab, header_lines) == ["? valves shut", "Check every valve by hand."]
 }
 
 fn expect_header_to_agree(tab: BrowserTab) {
   is_warned = tab.has_text(css("main, dialog"), may_be_dry)
-  expect shown(tab, header) == ["0 valves shut", if is_warned { may_be_dry } else { all_clear }]
+  expect shown(tab, header_lines)
+    == ["0 valves shut", if is_warned { may_be_dry } else { all_clear }]
 }
 
 test "whatever the flows, the header warns of a dry street exactly when the rest of the page does" (

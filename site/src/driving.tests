@@ -1,5 +1,14 @@
-// Steps that the page tests share.
+// The selectors and the steps that the page tests share.
 import test_tabs { BrowserTab, css, open_tab, wait }
+
+pub const header_lines = ".count, .supply span"
+
+pub const banner_box = ".verdict"
+pub const banner_lines = "{banner_box} :is(h2, p)"
+pub const headline = "{banner_box} h2"
+pub const headline_and_detail = "{banner_box} :is(h2, p:not(.risen))"
+pub const banner_sentences = "{banner_box} p"
+pub const banner_warnings = "{banner_box} .risen"
 
 pub const overtaken = "That wasn't saved. Another tab has changed the test."
 

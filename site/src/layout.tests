@@ -1,8 +1,8 @@
 // These measure the page, so they run in Chromium.
 import test_tabs { BrowserTab, css, open_tab, wait }
 import ./driving {
-  enter, key_in, open_whole_night, open_with, reopen_and_finish, shown, shut_count, step, tap,
-  tap_valve, walk_back_short_night,
+  banner_box, banner_sentences, banner_warnings, enter, headline, key_in, open_whole_night,
+  open_with, reopen_and_finish, shown, shut_count, step, tap, tap_valve, walk_back_short_night,
 }
 import ./examples { night_across, troubled_night, two_am }
 import ./planting { open_on_night }
@@ -92,7 +92,7 @@ test "the count is largest beside a whole night's banner and report, and can't b
     tap(tab, "See the report")
     check_screen(tab)
     measured = other_figures(tab).map(figure => figure.0)
-    figures = shown(tab, ".verdict p, .report p, .log td, .losses td:not(:first-child)")
+    figures = shown(tab, "{banner_sentences}, .report p, .log td, .losses td:not(:first-child)")
     for text in figures { expect measured.has(text) }
     tap(tab, "Close")
   }
@@ -145,7 +145,7 @@ test "a valve log with dates and the widest flow fits a small phone" {
 }
 
 fn expect_valves_in_sight(tab: BrowserTab) {
-  banner = tab.bounding_box(css(".verdict"))
+  banner = tab.bounding_box(css(banner_box))
   bar = tab.bounding_box(css(".tab-bar"))
   valves = tab.bounding_boxes(css(".valve"))
   expect valves.size == 8
@@ -157,17 +157,15 @@ fn expect_valves_in_sight(tab: BrowserTab) {
 test "a banner with every warning leaves the valves in sight, and she can read all of it" {
   tab = open_on_night(troubled_night())
   tab.resize(360, 640)
-  expect tab.count(css(".verdict .risen")) == 4
+  expect tab.count(css(banner_warnings)) == 4
   expect_valves_in_sight(tab)
-  banner = tab.bounding_box(css(".verdict"))
-  expect tab.bounding_box(css("header")).height
-    <= banner.y
-    <= tab.bounding_box(css(".verdict h2")).y
+  banner = tab.bounding_box(css(banner_box))
+  expect tab.bounding_box(css("header")).height <= banner.y <= tab.bounding_box(css(headline)).y
 
-  tab.scroll_by(css(".verdict"), 0.0, 2000.0)
-  last = tab.bounding_box(css(".verdict p:last-child"))
+  tab.scroll_by(css(banner_box), 0.0, 2000.0)
+  last = tab.bounding_box(css("{banner_sentences}:last-child"))
   expect banner.y <= last.y and last.y + last.height <= banner.y + banner.height
-  expect tab.bounding_box(css(".verdict")) == banner
+  expect tab.bounding_box(css(banner_box)) == banner
   expect_valves_in_sight(tab)
 }
 

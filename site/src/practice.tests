@@ -1,6 +1,8 @@
 import test_tabs { open_tab }
 import ./advice
-import ./driving { enter_the_call, reopen_and_finish, shown, tap, tap_valve }
+import ./driving {
+  banner_lines, enter_the_call, headline, reopen_and_finish, shown, tap, tap_valve,
+}
 import ./examples { stepped }
 import ./notebook { Notebook }
 import ./planting { open_on }
@@ -33,7 +35,7 @@ test "a practice run finds its hidden leak, and isn't kept" with test_tabs {
     enter_the_call(tab)
   }
 
-  street = shown(tab, ".verdict h2")[0].replace("Listen on ", "")
+  street = shown(tab, headline)[0].replace("Listen on ", "")
   reopen_and_finish(tab, [8, 7, 6, 5, 4, 3, 2, 1])
   expect tab.is_visible("The leak was on {street}")
   tap(tab, "See the report")
@@ -66,7 +68,7 @@ test "Sam calls the return flows too, which confirm the hidden leak" with test_t
     enter_the_call(tab)
   }
 
-  banner = shown(tab, ".verdict :is(h2, p)")
+  banner = shown(tab, banner_lines)
   loss = banner[1].split(' ').list()[1]
   expect banner == [
     "Listen on {leak.street}",

@@ -3,8 +3,8 @@ import json
 import test_tabs { BrowserTab, css, open_tab }
 import ./district
 import ./driving {
-  enter, open_with, overtaken, reopen_and_finish, reopen_and_skip, shown, shut_count, step, tap,
-  tap_valve,
+  banner_lines, enter, open_with, overtaken, reopen_and_finish, reopen_and_skip, scrap, shown,
+  shut_count, step, tap, tap_valve,
 }
 import ./examples { finished, short_night, stepped, walked_back }
 import ./notebook { Notebook }
@@ -40,7 +40,7 @@ test "an old question takes no valve out of a later test" {
   expect shown(first, ".count") == ["1 valve shut"]
   expect first.is_visible(overtaken) and not first.is_visible("Save reading")
   for tab in [first, second, first, second] {
-    expect shown(tab, ".count, .verdict :is(h2, p)")
+    expect shown(tab, ".count, {banner_lines}")
       == ["1 valve shut", "Listen on Larkfield", "Losing 6,135 L/h along 420 m of main."]
     tab.reload()
   }

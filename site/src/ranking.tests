@@ -1,15 +1,15 @@
 import test_tabs { css }
 import ./driving {
-  open_short_night, open_whole_night, open_with, reopen_and_skip, shown, step, tap, tap_valve,
+  banner_lines, banner_sentences, open_short_night, open_whole_night, open_with, reopen_and_skip,
+  shown, step, tap, tap_valve,
 }
 
 with test_tabs
 
-const verdict = ".verdict h2, .verdict p"
-
 test "the ranking shows each stretch's loss for its length, and how it was worked out" {
   tab = open_whole_night()
-  expect shown(tab, verdict) == ["Listen on Quarry Close", "Losing 759 L/h along 180 m of main."]
+  expect shown(tab, banner_lines)
+    == ["Listen on Quarry Close", "Losing 759 L/h along 180 m of main."]
   tap(tab, "Ranking")
   expect shown(tab, ".score h3") == [
     "Quarry Close", "High Street", "Orchard Way", "Church Street", "Larkfield", "Beacon Hill",
@@ -24,17 +24,17 @@ test "the ranking shows each stretch's loss for its length, and how it was worke
 
 test "she isn't sent to listen while the mains that are still on lose more" {
   tab = open_with(["4.2", "4.1"])
-  expect shown(tab, verdict)
+  expect shown(tab, banner_lines)
     == ["The worst is still ahead", "3,145 L/h is lost in the 8 stretches not cut off."]
   tap(tab, "Start reopening")
   reopen_and_skip(tab, 1)
-  expect shown(tab, verdict)[0] == "The worst wasn't reached"
+  expect shown(tab, banner_lines)[0] == "The worst wasn't reached"
 }
 
 test "stretches that one valve cut off together are named together" {
   tab = open_with(["4.2"])
   step(tab, 3, "1")
-  expect shown(tab, verdict)
+  expect shown(tab, banner_lines)
     == ["Listen on Beacon Hill and 2 beyond it", "Losing 2,991 L/h along 1,160 m of main."]
   step(tab, 5, "1")
   step(tab, 6, "0.5")
@@ -44,7 +44,7 @@ test "stretches that one valve cut off together are named together" {
 
 test "a rise is flagged, and casts doubt on the drop after it" {
   tab = open_with(["1.7", "2.2", "1.5"])
-  expect shown(tab, verdict) == [
+  expect shown(tab, banner_lines) == [
     "Listen on Quarry Close",
     "Losing 659 L/h along 180 m of main.",
     "This follows a rise, so it may be overstated.",
@@ -60,7 +60,7 @@ test "the allowance decides what counts as a loss" {
   for _ in 0..3 { tab.click("Raise the allowance") }
   expect shown(tab, ".allowance p") == ["2.0 L/h allowed for each home"]
   expect shown(tab, ".score strong") == ["−14", "−47"]
-  expect shown(tab, verdict)[0] == "No sign of a leak"
+  expect shown(tab, banner_lines)[0] == "No sign of a leak"
   for _ in 0..20 { tab.click("Lower the allowance") }
   expect tab.is_disabled("Lower the allowance")
   expect shown(tab, ".score h3, .score strong")
@@ -71,7 +71,7 @@ test "a leak that stops at a valve which should have been dry isn't called no le
   tab = open_with(["4"])
   step(tab, 3, "3.9")
   step(tab, 1, "0.7")
-  expect shown(tab, verdict) == [
+  expect shown(tab, banner_lines) == [
     "A drop isn't explained",
     "3,200 L/h stopped at valve 1. Check the readings and the valves.",
     "The flow moved at valve 1, which should have been dry.",
@@ -84,7 +84,7 @@ test "a large fall at a dry valve comes before a street that loses less" {
   step(tab, 5, after_5)
   step(tab, 3, after_3)
   step(tab, 1, "0.7")
-  expect shown(tab, verdict) == [
+  expect shown(tab, banner_lines) == [
     "A drop isn't explained",
     "{fall} L/h stopped at valve 1. Check the readings and the valves.",
     "The flow moved at valve 1, which should have been dry.",
@@ -95,7 +95,7 @@ const no_clear_leak: List<Text> = ["No clear leak", "Every loss is under 100 L/h
 
 test "losses under 100 L/h show only in the ranking" {
   tab = open_with(["1.02", "0.96", "0.91", "0.81", "0.69", "0.61", "0.45", "0.23", "0.03"])
-  expect shown(tab, verdict) == no_clear_leak and shown(tab, ".map .suspect").is_empty()
+  expect shown(tab, banner_lines) == no_clear_leak and shown(tab, ".map .suspect").is_empty()
   tap(tab, "Ranking")
   expect shown(tab, ".score h3, .score strong")[..2] == ["Quarry Close", "50"]
   expect tab.count(css(".score.worst")) == 0
@@ -103,7 +103,7 @@ test "losses under 100 L/h show only in the ranking" {
 
 test "with no loss at all, there's no sign of a leak" {
   tab = open_with(["0.9", "0.85"])
-  expect shown(tab, verdict) == ["No sign of a leak", "The homes' allowance covers the flow."]
+  expect shown(tab, banner_lines) == ["No sign of a leak", "The homes' allowance covers the flow."]
 }
 
 test "a street that loses 100 L/h is worth the walk" {
@@ -111,7 +111,7 @@ test "a street that loses 100 L/h is worth the walk" {
   step(tab, 5, "1.07")
   tap(tab, "Ranking")
   for _ in 0..3 { tab.click("Raise the allowance") }
-  expect shown(tab, verdict) == ["Listen on Mill Lane", "Losing 100 L/h along 400 m of main."]
+  expect shown(tab, banner_lines) == ["Listen on Mill Lane", "Losing 100 L/h along 400 m of main."]
 }
 
 test "a street that loses 99 L/h isn't" {
@@ -119,12 +119,12 @@ test "a street that loses 99 L/h isn't" {
   step(tab, 2, "0.86")
   tap(tab, "Ranking")
   expect shown(tab, ".working")[0] == "140 L/h, less 41 for 24 homes, over 180 m"
-  expect shown(tab, verdict) == no_clear_leak
+  expect shown(tab, banner_lines) == no_clear_leak
 }
 
 test "the banner, the map and the chart pass over a first row that isn't worth the walk" {
   tab = open_with(["1.23", "1.04", "0.91"])
-  expect shown(tab, verdict) == ["Listen on Larkfield", "Losing 125 L/h along 420 m of main."]
+  expect shown(tab, banner_lines) == ["Listen on Larkfield", "Losing 125 L/h along 420 m of main."]
   expect shown(tab, ".map .suspect text") == ["Larkfield"]
   tap(tab, "Ranking")
   expect shown(tab, ".score h3, .score strong")[..2] == ["Quarry Close", "494"]
@@ -135,7 +135,7 @@ test "the banner, the map and the chart pass over a first row that isn't worth t
 
 test "the banner waits while the rest loses more than a street that ranks above it" {
   tab = open_with(["2.69", "2.45"])
-  expect shown(tab, verdict) == [
+  expect shown(tab, banner_lines) == [
     "The worst is still ahead",
     "1,495 L/h is lost in the 8 stretches not cut off. So far: Larkfield, 175 L/h.",
   ]
@@ -148,15 +148,16 @@ test "the banner waits while the rest loses more than a street that ranks above 
   expect tab.count(css(".staircase .worst")) == 0
   tap(tab, "Valves")
   step(tab, 2, "1")
-  expect shown(tab, verdict) == ["Listen on Quarry Close", "Losing 1,409 L/h along 180 m of main."]
+  expect shown(tab, banner_lines)
+    == ["Listen on Quarry Close", "Losing 1,409 L/h along 180 m of main."]
 }
 
 test "while the banner waits, the warning of a rise goes by the rest and not by the street" {
   tab = open_with(["2.6", "2.7", "2.45"])
-  expect shown(tab, ".verdict p")
+  expect shown(tab, banner_sentences)
     == ["1,535 L/h is lost in the 7 stretches not cut off. So far: Quarry Close, 209 L/h."]
   step(tab, 3, "2.5")
-  expect shown(tab, ".verdict p") == [
+  expect shown(tab, banner_sentences) == [
     "1,689 L/h is lost in the 6 stretches not cut off. So far: Quarry Close, 209 L/h.",
     "This follows a rise, so it may be overstated.",
   ]
@@ -180,7 +181,8 @@ test "a row has no return loss if a flow beside it was never due" {
   tap_valve(tab, 2)
   step(tab, 3, "2.44")
   step(tab, 1, "2.70")
-  expect shown(tab, verdict) == ["Listen on Quarry Close", "Losing 1,409 L/h along 180 m of main."]
+  expect shown(tab, banner_lines)
+    == ["Listen on Quarry Close", "Losing 1,409 L/h along 180 m of main."]
   tap(tab, "Ranking")
   expect shown(tab, ".score:has(.return-loss) h3, .return-loss")
     == ["Larkfield", "Return loss 195 L/h"]

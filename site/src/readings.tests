@@ -1,7 +1,7 @@
 import test_tabs { BrowserTab, css }
 import ./driving {
-  enter, finish_short_night, key_in, open_whole_night, open_with, shown, shut_count, step, tap,
-  tap_valve,
+  banner_warnings, enter, finish_short_night, key_in, open_whole_night, open_with, shown,
+  shut_count, step, tap, tap_valve,
 }
 
 with test_tabs
@@ -92,7 +92,7 @@ test "a total of drops below zero has a minus sign" {
 
 test "a return flow is shown with its reading, and stays out of the chart and the balance" {
   tab = finish_short_night()
-  expect tab.count(css(".flag, .verdict .risen")) == 0
+  expect tab.count(css(".flag, {banner_warnings}")) == 0
   tap(tab, "Readings")
   expect shown(tab, "#reading-0 + .return-flow") == ["Closing flow 2.68"]
   expect shown(tab, "#reading-1 + .return-flow") == ["Return flow 2.43"]

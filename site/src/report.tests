@@ -2,8 +2,8 @@ import test_tabs { BrowserTab, css, wait }
 import time
 import ./district { Valve }
 import ./driving {
-  When, enter, finish_short_night, open_report, open_short_night, open_with, reopen_and_finish,
-  reopen_and_skip, shown, step, tap,
+  When, banner_lines, enter, finish_short_night, open_report, open_short_night, open_with,
+  reopen_and_finish, reopen_and_skip, shown, step, tap,
 }
 import ./examples { finished, night_across, stepped, two_am }
 import ./notebook { Notebook }
@@ -278,7 +278,7 @@ test "she can skip every return flow and finish, and the report says that there'
   tab = open_short_night()
   for valve in [2, 1] { reopen_and_skip(tab, valve) }
   tap(tab, "Finish the test")
-  expect shown(tab, ".verdict :is(h2, p)")
+  expect shown(tab, banner_lines)
     == ["Listen on Quarry Close", "Losing 1,409 L/h along 180 m of main."]
   expect shown(tab, ".actions button") == ["New test", "See the report"]
   tap(tab, "See the report")

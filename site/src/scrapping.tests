@@ -1,7 +1,7 @@
-import test_tabs { BrowserTab, css, open_tab, wait }
+import test_tabs { css, open_tab, wait }
 import ./driving {
-  ask_to_scrap, enter, enter_the_call, finish_short_night, open_with, play_short_night,
-  reopen_and_skip, scrap, shown, step, tap, walk_back_short_night,
+  ask_to_scrap, banner_box, banner_lines, enter, enter_the_call, finish_short_night, headline,
+  open_with, play_short_night, reopen_and_skip, scrap, shown, step, tap, walk_back_short_night,
 }
 
 with test_tabs
@@ -38,7 +38,7 @@ test "any answer but 'Scrap it' leaves the test as it was" {
 
   wait(1s)
   tap(tab, "Readings")
-  expect shown(tab, ".verdict :is(h2, p)") == [
+  expect shown(tab, banner_lines) == [
     "Listen on Quarry Close",
     "Losing 1,409 L/h along 180 m of main. Confirmed: 1,389 L/h on the way back.",
   ]
@@ -61,8 +61,8 @@ test "scrapping a finished test leaves the earlier ones as they were" {
   tap(tab, "Start reopening")
   step(tab, 1, "2.69")
   tap(tab, "Finish the test")
-  expect shown(tab, ".verdict h2") == ["Listen on Larkfield"]
-  expect tab.has_text(css(".verdict"), "Losing 1,625 L/h along 420 m of main.")
+  expect shown(tab, headline) == ["Listen on Larkfield"]
+  expect tab.has_text(css(banner_box), "Losing 1,625 L/h along 420 m of main.")
   scrap(tab)
   expect tab.is_visible("Earlier tests")
     and shown(tab, ".earlier span") == ["Listen on Quarry Close"]
@@ -84,7 +84,7 @@ test "the next test opens on Valves, and has nothing of the scrapped one" {
   tap(tab, "Start the test")
   enter(tab, "2.69")
   expect shown(tab, "[role=tab][aria-selected=true]") == ["Valves"]
-  expect shown(tab, ".verdict h2") == ["Nothing scored yet"]
+  expect shown(tab, headline) == ["Nothing scored yet"]
   expect shown(tab, ".valve small") == List.filled(8, "open")
   expect shown(tab, ".valve[aria-current=step] strong") == ["1"]
   tap(tab, "Ranking")

@@ -1,6 +1,7 @@
 import test_tabs { css }
 import ./driving {
-  enter, finish_short_night, open_with, reopen_and_skip, shown, shut_count, step, tap, tap_valve,
+  banner_sentences, enter, finish_short_night, header_lines, open_with, reopen_and_skip, shown,
+  shut_count, step, tap, tap_valve,
 }
 
 with test_tabs
@@ -133,7 +134,7 @@ test "a valve that's shut before the last one has its reading holds up the finis
   tab.reload()
   tap(tab, "Start reopening")
   tap_valve(tab, 1)
-  expect shown(tab, ".count, .supply span")[..2] == ["1 valve shut", "24 homes without water"]
+  expect shown(tab, header_lines)[..2] == ["1 valve shut", "24 homes without water"]
   expect tab.is_disabled("Reopen 1 to finish")
 }
 
@@ -164,7 +165,7 @@ test "a valve that's shut during or after the reopening is counted, and changes 
   tap_valve(tab, 7)
   tap(tab, "It's shut")
   expect tab.is_disabled("Reopen 1 to finish") and tab.is_visible("130 homes without water")
-  expect shown(tab, ".verdict p") == ["Losing 3,135 L/h along 420 m of main."]
+  expect shown(tab, banner_sentences) == ["Losing 3,135 L/h along 420 m of main."]
 }
 
 const slip = "It's marked as reopened. If that was a slip, it goes back in the count."

@@ -1,16 +1,12 @@
 // What the banner says on the way back. ranking.tests has what it says on the way out.
 import test_tabs { BrowserTab, css }
 import ./driving {
-  correct_return, enter, finish_short_night, open_short_night, open_with, shown, step, tap,
-  tap_valve,
+  banner_sentences, banner_warnings, correct_return, enter, finish_short_night, headline_and_detail,
+  open_short_night, open_with, shown, step, tap, tap_valve,
 }
 import ./examples { troubled_night }
 
 with test_tabs
-
-// The headline and its detail.
-const advised = ".verdict :is(h2, p:not(.risen))"
-const warnings = ".verdict .risen"
 
 const quarry_close = "Losing 1,409 L/h along 180 m of main."
 const confirmed = "{quarry_close} Confirmed: 1,389 L/h on the way back."
@@ -18,7 +14,7 @@ const confirmed = "{quarry_close} Confirmed: 1,389 L/h on the way back."
 test "a drop that comes back is confirmed" {
   tab = open_short_night()
   step(tab, 2, "2.43")
-  expect shown(tab, advised) == ["Listen on Quarry Close", confirmed]
+  expect shown(tab, headline_and_detail) == ["Listen on Quarry Close", confirmed]
 }
 
 test "a street stays confirmed until its return flow is discarded" {
@@ -26,7 +22,7 @@ test "a street stays confirmed until its return flow is discarded" {
   tab = finish_short_night()
   tap_valve(tab, valve)
   tap(tab, answer)
-  expect shown(tab, ".verdict p") == [confirmed]
+  expect shown(tab, banner_sentences) == [confirmed]
   tap(tab, "Readings")
   expect shown(tab, ".return-flow") == ["Return flow 2.43"]
   tap(tab, "Valves")
@@ -34,14 +30,15 @@ test "a street stays confirmed until its return flow is discarded" {
   tap_valve(tab, 2)
   tap(tab, "Still shut")
   tap(tab, "Readings")
-  expect shown(tab, ".verdict p") == [quarry_close] and shown(tab, ".return-flow").is_empty()
+  expect shown(tab, banner_sentences) == [quarry_close] and shown(tab, ".return-flow").is_empty()
 }
 
 test "the banner, the map, the chart and Ranking pass over a doubtful row" {
   tab = open_short_night()
   step(tab, 2, "1.05")
-  expect shown(tab, advised) == ["Listen on Larkfield", "Losing 175 L/h along 420 m of main."]
-  expect shown(tab, warnings) == ["Too little came back at valve 2. Is it fully open?"]
+  expect shown(tab, headline_and_detail)
+    == ["Listen on Larkfield", "Losing 175 L/h along 420 m of main."]
+  expect shown(tab, banner_warnings) == ["Too little came back at valve 2. Is it fully open?"]
   expect shown(tab, ".map .suspect text") == ["Larkfield"]
   tap(tab, "Ranking")
   expect shown(tab, ".score.worst h3") == ["Larkfield"]
@@ -53,16 +50,17 @@ test "no street is marked once every drop is doubtful, and she can still finish"
   tab = open_short_night()
   step(tab, 2, "1.05")
   step(tab, 1, "1.29")
-  expect shown(tab, advised)[1]
+  expect shown(tab, headline_and_detail)[1]
     == "Losing 175 L/h along 420 m of main. Confirmed: 175 L/h on the way back."
   still_dry = "The closing flow is 1,400 L/h below the start. A street may still be dry."
-  expect shown(tab, warnings) == ["Too little came back at valve 2. Is it fully open?", still_dry]
+  expect shown(tab, banner_warnings)
+    == ["Too little came back at valve 2. Is it fully open?", still_dry]
   correct_return(tab, 1, "1.14")
-  expect shown(tab, advised) == [
+  expect shown(tab, headline_and_detail) == [
     "A drop didn't come back",
     "Quarry Close lost 1,409 L/h on the way out, and 99 on the way back.",
   ]
-  expect shown(tab, warnings)
+  expect shown(tab, banner_warnings)
     == ["Too little came back at valves 1 and 2. Are they fully open?", still_dry]
   for screen in ["Readings", "Ranking", "Valves"] {
     tap(tab, screen)
@@ -88,11 +86,11 @@ fn open_mill_lane() -> BrowserTab {
 
 test "a return loss confirms a street from 100 L/h" {
   tab = open_mill_lane()
-  expect shown(tab, ".verdict p")
+  expect shown(tab, banner_sentences)
     == ["Losing 100 L/h along 400 m of main. Confirmed: 100 L/h on the way back."]
   for (closing, back) in [("1.25", "90"), ("1.07", "−90")] {
     correct_return(tab, 0, closing)
-    expect shown(tab, advised) == [
+    expect shown(tab, headline_and_detail) == [
       "A drop didn't come back",
       "Mill Lane lost 100 L/h on the way out, and {back} on the way back.",
     ]
@@ -109,7 +107,7 @@ test "the closing flow gets a warning from 200 L/h either side of the start" {
   ]
   for (closing, warning) in cases {
     correct_return(tab, 0, closing)
-    expect shown(tab, warnings).first_where(text => text.contains("closing")) == warning
+    expect shown(tab, banner_warnings).first_where(text => text.contains("closing")) == warning
   }
 }
 
@@ -119,8 +117,8 @@ test "the closing flow gets its warning even if nothing was scored" {
   tap(tab, "Close the keypad")
   tap(tab, "Start reopening")
   step(tab, 1, "2.45")
-  expect shown(tab, advised)[0] == "Nothing was scored"
-  expect shown(tab, warnings)
+  expect shown(tab, headline_and_detail)[0] == "Nothing was scored"
+  expect shown(tab, banner_warnings)
     == ["The closing flow is 240 L/h below the start. A street may still be dry."]
 }
 
@@ -141,9 +139,9 @@ test "a doubtful row isn't the street so far" {
   tap(tab, "It's open")
   enter(tab, "2.60")
   step(tab, 1, "2.69")
-  expect shown(tab, advised)
+  expect shown(tab, headline_and_detail)
     == ["The worst wasn't reached", "1,495 L/h is lost in the 8 stretches not cut off."]
-  expect shown(tab, warnings) == ["Too little came back at valve 1. Is it fully open?"]
+  expect shown(tab, banner_warnings) == ["Too little came back at valve 1. Is it fully open?"]
   tap(tab, "Ranking")
   expect shown(tab, ".return-loss") == ["Return loss 25 L/h Doubtful"]
 }
@@ -152,6 +150,6 @@ test "a drop that didn't come back gets the warning of a rise before it" {
   tab = open_with(["0.9", "1.5", "0.8"])
   tap(tab, "Start reopening")
   step(tab, 2, "0.85")
-  expect shown(tab, advised)[0] == "A drop didn't come back"
-  expect shown(tab, warnings)[0] == "This follows a rise, so it may be overstated."
+  expect shown(tab, headline_and_detail)[0] == "A drop didn't come back"
+  expect shown(tab, banner_warnings)[0] == "This follows a rise, so it may be overstated."
 }

@@ -1,11 +1,11 @@
 // The warning of a flow that moved at a dry valve.
 import test_tabs { css }
 import ./district { Valve }
-import ./driving { enter, open_with, reopen_and_finish, shown, step, tap }
+import ./driving {
+  banner_lines, banner_warnings, enter, headline, open_with, reopen_and_finish, shown, step, tap,
+}
 import ./examples { finished }
 import ./tally { Reading }
-
-const banner = ".verdict :is(h2, p)"
 
 test "a wobble at one dry valve doesn't hide a large fall at another" with test_tabs {
   both = "The flow moved at valves 1 and 2, which should have been dry."
@@ -15,14 +15,14 @@ test "a wobble at one dry valve doesn't hide a large fall at another" with test_
   ]
   tab = open_with(["5"])
   for (valve, flow) in [(3, "2"), (1, "1.99"), (2, "0.8")] { step(tab, valve, flow) }
-  expect shown(tab, banner) == advised + [both]
+  expect shown(tab, banner_lines) == advised + [both]
 
   tap(tab, "Readings")
   one = "The flow moved at valve 2, which should have been dry."
   for (flow, warning) in [("2.01", both), ("2", one), ("1.99", both)] {
     tap(tab, css("#reading-2"))
     enter(tab, flow)
-    expect shown(tab, banner) == advised + [warning]
+    expect shown(tab, banner_lines) == advised + [warning]
   }
 
   tap(tab, "Valves")
@@ -37,7 +37,7 @@ test "a wobble at one dry valve doesn't hide a large fall at another" with test_
 test "dry valves are named in number order, whether the flow rose or fell" with test_tabs {
   tab = open_with(["5"])
   for (valve, flow) in [(4, "2"), (3, "2.01"), (2, "2"), (1, "0.8")] { step(tab, valve, flow) }
-  expect shown(tab, ".verdict :is(h2, .risen)") == [
+  expect shown(tab, "{headline}, {banner_warnings}") == [
     "Listen on Orchard Way and 3 beyond it",
     "The flow moved at valves 1, 2 and 3, which should have been dry.",
   ]
