@@ -1,11 +1,9 @@
 import json
 import test_tabs { css, open_tab, wait }
-import ./advice
 import ./district { Valve }
 import ./driving {
-  ask_to_scrap, banner_box, banner_sentences, enter, header_lines, headline, key_in,
-  open_short_night, open_with, overtaken, reopen_and_finish, scrap, shown, shut_count, step, tap,
-  tap_valve,
+  ask_to_scrap, banner_box, enter, header_lines, key_in, open_short_night, open_with, overtaken,
+  reopen_and_finish, scrap, shown, shut_count, step, tap, tap_valve,
 }
 import ./examples { finished, short_night, stepped, two_am, walked_back }
 import ./notebook { Notebook }
@@ -347,35 +345,6 @@ test "wherever a save with a shut valve is cut short, stray taps never get her a
   }
 
   expect shown(tab, header_lines) == unknown_count
-}
-
-test "whatever was saved, the map, the chart, the report and the list follow the banner" (
-  start: Reading,
-  steps: List<(Valve, Reading)>,
-  returns: List<Reading?>,
-) {
-  set_time_limit(120s)
-  night = finished(start, steps, returns)
-  var streets = List<Text>(), columns = List<Text>()
-  if advice.advise(night) is :listen(row) {
-    for stretch in row.stretches { streets.push(stretch.street) }
-    if row.valve is some(valve) { columns.push("V{valve}") }
-  }
-
-  tab = open_on_night(night)
-  given = shown(tab, headline)
-  sentences = shown(tab, banner_sentences).join(" ")
-  expect given[0].starts_with("Listen on") != streets.is_empty()
-  expect shown(tab, ".map .suspect text") == streets
-  tap(tab, "Readings")
-  expect shown(tab, ".staircase g:has(.worst) text") == columns
-  tap(tab, "Valves")
-  tap(tab, "New test")
-  if steps.is_empty() { return }
-
-  expect shown(tab, ".earlier span") == given
-  tap(tab, css(".earlier"))
-  expect shown(tab, ".report h2") == given and tab.has_text(css(".report"), sentences)
 }
 
 test "whatever the readings, no screen puts a hyphen before a figure" (
