@@ -1,12 +1,33 @@
-// What the header says beside the count, when a street may still be dry.
-import test_tabs { BrowserTab, css }
+// The header: the count of shut valves, and what it says beside the count.
+import test_tabs { BrowserTab, css, wait }
 import ./district { Valve }
-import ./driving { correct_return, header_lines, open_short_night, shown, step, tap }
+import ./driving {
+  correct_return, header_lines, open_short_night, open_with, shown, shut_count, step, tap,
+  tap_valve,
+}
 import ./examples { finished }
 import ./planting { open_on_night, reload_on }
 import ./tally { Reading }
 
 with test_tabs
+
+test "the counter follows each valve from the moment that it's tapped" {
+  tab = open_with(["4.2"])
+  expect shown(tab, header_lines) == ["0 valves shut", "Every home has water"]
+  step(tab, 1, "4.1")
+  wait(5m)
+  tap_valve(tab, 3)
+  expect shown(tab, header_lines)
+    == ["2 valves shut", "123 homes without water", "First shut: 5 minutes ago"]
+}
+
+test "after a run of stray taps, the count matches the valves that show as shut" {
+  set_time_limit(120s)
+  tab = open_with(["4.2", "4.1", "4.3"])
+  tab.run_random_steps(80)
+  tab.reload()
+  expect shut_count(tab) == "{tab.count(css(".valve.shut"))}"
+}
 
 const may_be_dry = "A street may still be dry"
 const all_clear = "Every home has water"

@@ -3,12 +3,12 @@ import json
 import test_tabs { BrowserTab, css, open_tab }
 import ./district
 import ./driving {
-  banner_lines, enter, open_with, overtaken, reopen_and_finish, reopen_and_skip, scrap, shown,
-  shut_count, step, tap, tap_valve,
+  ask_to_scrap, banner_lines, enter, open_with, overtaken, reopen_and_finish, reopen_and_skip,
+  scrap, shown, shut_count, step, tap, tap_valve,
 }
 import ./examples { finished, short_night, stepped, walked_back }
 import ./notebook { Notebook }
-import ./planting { open_on_night, open_on_text, save_in_another_tab, saved_text }
+import ./planting { make_stale, open_on_night, open_on_text, save_in_another_tab, saved_text }
 
 with test_tabs
 
@@ -144,4 +144,42 @@ test "a valve that she says is shut is counted, whatever another tab has saved s
   )
   tap(tab, answer)
   expect shown(tab, ".valve.shut strong") == ["{valve}"] and shown(tab, ".toast").is_empty()
+}
+
+test "she's told if a valve is still shut but another tab has put its test away" {
+  first = open_with(["4.2", "4.1"])
+  reopen_and_finish(first, [1])
+  tap_valve(first, 1)
+  tap(open_tab("/"), "New test")
+  tap(first, "Still shut")
+  expect first.is_visible("Valve 1 isn't counted as shut. Another tab has changed the test.")
+}
+
+test "a stale tab doesn't scrap a test that she hasn't seen" {
+  tab = open_with(["4.2"])
+  ask_to_scrap(tab)
+  make_stale(tab, each(stepped(9.20, []), stepped(4.20, [(1, 4.10)])))
+  saved = saved_text(tab)
+  tap(tab, "Scrap it")
+  expect tab.is_visible(overtaken) and saved_text(tab) == saved
+}
+
+test "a question that was left up doesn't scrap the test that another tab has begun since" {
+  first = open_with(["4.2"])
+  ask_to_scrap(first)
+  second = open_tab("/")
+  scrap(second)
+  tap(second, "Start the test")
+  enter(second, "9.2")
+  tap(first, "Scrap it")
+  tap(second, "Readings")
+  expect first.is_visible(overtaken) and shown(second, ".reading strong") == ["9.20"]
+}
+
+test "a valve that another tab shuts while the question is up stays in the count" {
+  first = open_with(["4.2"])
+  ask_to_scrap(first)
+  tap_valve(open_tab("/"), 1)
+  tap(first, "Scrap it")
+  expect first.is_visible(overtaken) and shut_count(first) == "1"
 }
