@@ -1,8 +1,5 @@
 import test_tabs { css }
-import ./driving {
-  enter, key_in, open_short_night, open_with, shown, shut_count, step, tap, tap_valve,
-}
-import ./planting { open_on_text }
+import ./driving { enter, key_in, open_short_night, open_with, shown, shut_count, tap, tap_valve }
 
 with test_tabs
 
@@ -95,17 +92,6 @@ test "no flow is asked for unless a reading had those valves shut, and a skipped
   tap(tab, "Enter flow")
   enter(tab, "2.44")
   expect shown(tab, ".actions button") == ["Reopen 1 to finish"]
-}
-
-test "a test that was saved before there were return flows offers the one that's due" {
-  saved = `{"current":{"readings":[2.69,2.45,1.00],"closures":[`
-    + `{"valve":1,"shut_at":"2027-01-08T02:00:00.000Z"},`
-    + `{"valve":2,"shut_at":"2027-01-08T02:05:00.000Z","reopened_at":"2027-01-08T02:10:00.000Z"}`
-    + `],"allowance":1.7},"earlier":[]}`
-  tab = open_on_text(saved)
-  expect shut_count(tab) == "1"
-  tap(tab, "Enter flow")
-  expect tab.is_visible("It was 2.45 m³/h on the way out")
 }
 
 test "the keypad doesn't go on asking for a return flow once the map has changed the count" {

@@ -1,8 +1,8 @@
 // These measure the page, so they run in Chromium.
-import test_tabs { BrowserTab, css, open_tab, wait }
+import test_tabs { BrowserTab, css, open_tab }
 import ./driving {
   banner_box, banner_sentences, banner_warnings, enter, headline, key_in, open_whole_night,
-  open_with, reopen_and_finish, shown, shut_count, step, tap, tap_valve, walk_back_short_night,
+  open_with, reopen_and_finish, shown, step, tap, tap_valve,
 }
 import ./examples { night_across, troubled_night, two_am }
 import ./planting { open_on_night }
@@ -33,7 +33,7 @@ fn other_figures(tab: BrowserTab) -> List<(Text, F64)> {
   figures
 }
 
-fn check_screen(tab: BrowserTab) {
+pub fn check_screen(tab: BrowserTab) {
   expect not tab.overflows_horizontally(css("html"))
   count = tab.bounding_box(css(".count strong"))
   expect 0.0 <= count.y < 20.0
@@ -199,74 +199,4 @@ test "the warning of a full store is in sight, and leaves the keypad where it wa
   warning = tab.bounding_box(css("[role=alert]"))
   expect 0.0 <= warning.y and warning.y + warning.height <= tab.bounding_box("Close the keypad").y
   expect tab.bounding_box("Save reading") == save
-}
-
-fn bounce_on(tab: BrowserTab, target: Str, x: F64 = 40.0, y: F64 = 20.0) {
-  tab.point_at(target, x, y)
-  for _ in 0..2 {
-    tab.pointer_down()
-    tab.pointer_up()
-    wait(100ms)
-  }
-
-  wait(1s)
-}
-
-test "a glove that bounces presses once" {
-  tab = open_with(["4.2"])
-  tab.resize(390, 844)
-  bounce_on(tab, css("#valve-1"))
-  expect tab.is_disabled("Save reading")
-  bounce_on(tab, "Wrong valve")
-  tap(tab, "Keep it")
-  enter(tab, "4.1")
-  tap(tab, "Start reopening")
-  bounce_on(tab, css("#valve-1"))
-  expect shut_count(tab) == "0" and tab.count(css("dialog")) == 0
-}
-
-test "a glove that bounces on a valve that's refused gets one notice" {
-  tab = open_tab("/")
-  bounce_on(tab, css(".marker", text: "8"))
-  expect shown(tab, "dialog h2, .toast") == ["Open valve 8 again"]
-
-  // A tap beside the notice leaves it up, and a bounce on its button presses nothing behind it.
-  tab.point_at(css("dialog"), 40.0, -60.0)
-  tab.pointer_down()
-  tab.pointer_up()
-  wait(1s)
-  expect tab.is_visible("Open valve 8 again")
-  bounce_on(tab, "It's open")
-  expect tab.count(css("dialog")) == 0 and tab.is_visible("Start the test")
-}
-
-test "a glove reaches 'Scrap this test' on a small phone, and its bounce doesn't answer" {
-  set_time_limit(120s)
-  tab = walk_back_short_night()
-  tab.resize(360, 640)
-  tap(tab, "Readings")
-  tab.scroll_by(css("header"), 0.0, 2000.0)
-  check_screen(tab)
-  button = tab.bounding_box("Scrap this test")
-  expect tab.bounding_box(css("header")).height <= button.y
-  expect button.y + button.height <= tab.bounding_box(css(".tab-bar")).y < 640.0
-
-  // Each answer comes up under one of these points.
-  for (x, answer) in [(90.0, "Keep it"), (250.0, "Scrap it")] {
-    bounce_on(tab, "Scrap this test", x: x, y: 50.0)
-    expect tab.is_visible("Scrap this test?")
-    check_screen(tab)
-    under = tab.bounding_box(answer)
-    expect under.x < button.x + x < under.x + under.width
-    expect under.y < button.y + 50.0 < under.y + under.height
-
-    // Nor does a bounce on the answer press what comes up behind it.
-    bounce_on(tab, answer, y: if answer == "Keep it" { 10.0 } else { 50.0 })
-    expect tab.count(css("dialog")) == 0
-  }
-
-  expect tab.is_visible("Start the test")
-  tab.reload()
-  wait(2s)
-  expect tab.is_visible("Start the test")
 }

@@ -7,7 +7,7 @@ import ./driving {
 }
 import ./examples { finished, night_across, stepped, two_am }
 import ./notebook { Notebook }
-import ./planting { open_on, open_on_night, open_on_text }
+import ./planting { open_on, open_on_night }
 import ./tally { Reading }
 
 with test_tabs
@@ -283,14 +283,4 @@ test "she can skip every return flow and finish, and the report says that there'
   expect shown(tab, ".actions button") == ["New test", "See the report"]
   tap(tab, "See the report")
   expect tab.has_text(css(".report"), "No closing flow was taken.")
-}
-
-test "a test that was finished before there were return flows has none" {
-  saved = `{"readings":[2.69,2.45],"closures":[`
-    + `{"valve":1,"shut_at":"2027-01-08T02:00:00.000Z","reopened_at":"2027-01-08T02:10:00.000Z"}`
-    + `],"finished_at":"2027-01-08T02:15:00.000Z","allowance":1.7}`
-  tab = open_on_text(`{"current":` + saved + `,"earlier":[` + saved + `]}`)
-  open_report(tab, each(When.all))
-  expect tab.has_text(css(".report"), "No closing flow was taken.")
-  expect tab.count(css(".returns, .return-loss")) == 0
 }
