@@ -5,7 +5,7 @@ import ./district { Valve }
 import ./driving {
   banner_lines, banner_sentences, banner_warnings, correct_return, enter, finish_short_night,
   headline, headline_and_detail, open_short_night, open_with, reopen_and_finish, reopen_and_skip,
-  shown, step, tap, tap_valve,
+  shown, shut_count, step, tap, tap_valve,
 }
 import ./examples { finished, troubled_night }
 import ./planting { open_on_night }
@@ -121,6 +121,22 @@ test "the banner waits while the rest loses more than a street that ranks above 
     == ["Listen on Quarry Close", "Losing 1,409 L/h along 180 m of main."]
 }
 
+test "the worst is still ahead after a valve that's shut too soon, until one is reopened" {
+  tab = open_with(["2.69", "2.45"])
+  tap_valve(tab, 2)
+  tap(tab, "Close the keypad")
+  tap_valve(tab, 3)
+  tap(tab, "It's shut")
+  expect shut_count(tab) == "3" and shown(tab, headline) == ["The worst is still ahead"]
+  tap_valve(tab, 5)
+  expect tab.is_visible("An earlier valve has no reading. If valve 5 is shut, it joins the count.")
+  tap(tab, "It's open")
+  tap(tab, "Start reopening")
+  expect shown(tab, headline) == ["The worst is still ahead"]
+  tap_valve(tab, 3)
+  expect shut_count(tab) == "2" and shown(tab, headline) == ["The worst wasn't reached"]
+}
+
 // On the way back.
 
 const quarry_close = "Losing 1,409 L/h along 180 m of main."
@@ -210,6 +226,19 @@ test "a return loss confirms a street from 100 L/h" {
       "Mill Lane lost 100 L/h on the way out, and {back} on the way back.",
     ]
   }
+}
+
+test "a street that was never cut off is neither confirmed nor doubted on the way back" {
+  tower_road: List<Text> = ["Listen on Tower Road", "Losing 873 L/h along 300 m of main."]
+  tab = open_with(["1.00"])
+  step(tab, 8, "0.90")
+  expect tab.is_visible("584 homes without water") and shown(tab, banner_lines) == tower_road
+  tap(tab, "Start reopening")
+  step(tab, 8, "1.00")
+  expect shown(tab, banner_lines) == tower_road
+  tap(tab, "Ranking")
+  expect shown(tab, ".score :is(h3, strong, .return-loss)")
+    == ["Tower Road", "2,910", "High Street and 7 beyond it", "−232", "Return loss −893 L/h"]
 }
 
 test "a doubtful row isn't the street so far" {

@@ -1,5 +1,9 @@
 import test_tabs { css }
-import ./driving { enter, key_in, open_short_night, open_with, shown, shut_count, tap, tap_valve }
+import ./driving {
+  enter, key_in, open_short_night, open_with, reopen_and_skip, shown, shut_count, tap, tap_valve,
+}
+import ./notebook { Notebook }
+import ./planting { save_in_another_tab }
 
 with test_tabs
 
@@ -102,6 +106,29 @@ test "the keypad doesn't go on asking for a return flow once the map has changed
   tap(tab, answer)
   expect tab.is_visible("Reopen 2 to finish")
   expect not tab.is_visible("Save reading") and not tab.is_visible("Enter flow")
+}
+
+test "a correction outlasts a valve that's still shut, but not one that's new to the test" {
+  (valve, answer, typed) = each(("2", "Still shut", "9"), ("5", "It's shut", ""))
+  tab = open_short_night()
+  reopen_and_skip(tab, 2)
+  tap(tab, "Readings")
+  tap(tab, css("#reading-1"))
+  key_in(tab, "9")
+  tap(tab, css(".marker", text: valve))
+  tap(tab, answer)
+  expect shut_count(tab) == "2" and shown(tab, ".meter output").join("") == typed
+}
+
+test "the keypad doesn't go on asking for a return flow if its test has gone" {
+  (valve, answer) = each(("2", "Still shut"), ("5", "It's shut"))
+  tab = open_short_night()
+  tap_valve(tab, 2)
+  tap(tab, css(".marker", text: valve))
+  save_in_another_tab(tab, Notebook {}, is_heard: each(true, false))
+  tap(tab, answer)
+  expect tab.is_visible("Valve {valve} isn't counted as shut. Another tab has changed the test.")
+  expect tab.is_visible("Start the test") and not tab.is_visible("Save reading")
 }
 
 test "what was typed for one return flow isn't carried over to the next" {

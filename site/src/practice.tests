@@ -1,7 +1,7 @@
-import test_tabs { open_tab }
+import test_tabs { css, open_tab }
 import ./advice
 import ./driving {
-  banner_lines, enter_the_call, headline, reopen_and_finish, shown, tap, tap_valve,
+  banner_lines, enter_the_call, headline, open_with, reopen_and_finish, shown, tap, tap_valve,
 }
 import ./examples { stepped }
 import ./notebook { Notebook }
@@ -52,6 +52,19 @@ test "a real test that follows an abandoned practice is real" with test_tabs {
   tap(tab, "Close the keypad")
   tap(tab, "Start the test")
   expect shown(tab, ".radio").is_empty() and not tab.is_visible("Only a practice")
+}
+
+test "an earlier test's report isn't called a practice while one is starting" with test_tabs {
+  tab = open_with(["2.69", "2.45"])
+  reopen_and_finish(tab, [1])
+  tap(tab, "New test")
+  tap(tab, "Practice run")
+  tap(tab, "Close the keypad")
+  tap(tab, css(".earlier"))
+  tap(tab, "Copy as text")
+  expect shown(tab, "h1") == ["Only a practice"]
+  expect shown(tab, ".report .quiet") == ["Heron Reach, Mar 1, 2027, 9:00 AM"]
+  expect tab.copied() is some(report) and not report.contains("(only a practice)")
 }
 
 test "Sam calls the return flows too, which confirm the hidden leak" with test_tabs {

@@ -133,6 +133,24 @@ test "another tab that only looks doesn't get an answer refused" {
   expect saved_text(tab) != saved or tab.is_visible("Save reading")
 }
 
+test "a test that another tab has changed and put back counts as unchanged" {
+  is_put_back = each(true, false)
+  first = open_with(["2.69", "2.45"])
+  tap(first, "Readings")
+  tap(first, "Take back valve 1")
+  second = open_tab("/")
+  tap(second, "Ranking")
+  tap(second, "Raise the allowance")
+  if is_put_back { tap(second, "Lower the allowance") }
+  tap(first, "It's open")
+  if is_put_back {
+    expect shown(first, ".toast").is_empty() and shown(first, ".reading strong") == ["2.69"]
+    expect shut_count(first) == "0" and shut_count(second) == "0"
+  } else {
+    expect first.is_visible(overtaken) and shut_count(first) == "1" and shut_count(second) == "1"
+  }
+}
+
 test "a valve that she says is shut is counted, whatever another tab has saved since" {
   (valve, answer) = each((2, "Still shut"), (5, "It's shut"))
   tab = open_on_night(walked_back(short_night(), [none]))

@@ -1,6 +1,7 @@
 import test_tabs { css }
 import ./driving {
-  banner_lines, open_short_night, open_whole_night, open_with, shown, step, tap, tap_valve,
+  banner_lines, enter, open_short_night, open_whole_night, open_with, reopen_and_finish, shown,
+  step, tap, tap_valve,
 }
 
 with test_tabs
@@ -33,6 +34,27 @@ test "the allowance decides what counts as a loss" {
   expect tab.is_disabled("Lower the allowance")
   expect shown(tab, ".score h3, .score strong")
     == ["8 stretches not cut off", "255", "Larkfield", "167"]
+}
+
+test "the allowance stops at 9.9, and lasts until the next test" {
+  tab = open_with(["2.69", "2.45", "1.00"])
+  tap(tab, "Ranking")
+  for _ in 17..99 { tab.click("Raise the allowance") }
+  tab.reload()
+  tap(tab, "Ranking")
+  expect tab.is_disabled("Raise the allowance")
+  expect shown(tab, banner_lines)
+    == ["Listen on Quarry Close", "Losing 1,212 L/h along 180 m of main."]
+  tap(tab, "Valves")
+  reopen_and_finish(tab, [2, 1])
+  tap(tab, "See the report")
+  expect tab.has_text(css(".report"), "Each home was allowed 9.9 L/h.")
+  tap(tab, "Close")
+  tap(tab, "New test")
+  tap(tab, "Start the test")
+  enter(tab, "2.69")
+  tap(tab, "Ranking")
+  expect shown(tab, ".allowance strong") == ["1.7 L/h"]
 }
 
 test "a doubtful row is marked, and keeps its place and its loss" {

@@ -1,7 +1,7 @@
 import test_tabs { BrowserTab, css }
 import ./driving {
-  banner_warnings, enter, finish_short_night, key_in, open_whole_night, open_with, shown,
-  shut_count, step, tap, tap_valve,
+  banner_lines, banner_warnings, enter, finish_short_night, headline, key_in, open_whole_night,
+  open_with, reopen_and_finish, shown, shut_count, step, tap, tap_valve,
 }
 
 with test_tabs
@@ -18,6 +18,21 @@ test "a rise is kept and flagged, and the drops still balance" {
   expect shown(tab, "#reading-2 > *") == ["After valve 2", "2.00", "Quarry Close", "Down 3.00"]
   expect shown(tab, ".flagged") == ["Rose 1.00"]
   expect shown(tab, ".balance dd") == ["2.00", "2.00", "4.00"]
+}
+
+test "a flow that stays at 0 is no change, and isn't flagged" {
+  tab = open_with(["0"])
+  tap_valve(tab, 1)
+  key_in(tab, "0")
+  expect shown(tab, ".preview") == ["No change"]
+  tap(tab, "Save reading")
+  tap(tab, "Readings")
+  expect shown(tab, "#reading-1 small") == ["Larkfield", "No change"]
+  expect tab.count(css(".flagged")) == 0 and shown(tab, ".balance dd") == ["0.00", "0.00", "0.00"]
+  expect shown(tab, headline) == ["No sign of a leak"]
+  tap(tab, "Ranking")
+  expect shown(tab, ".score :is(h3, strong)")
+    == ["Larkfield", "−155", "8 stretches not cut off", "−256"]
 }
 
 test "the chart draws each step to scale" {
@@ -43,6 +58,21 @@ test "correcting a reading changes only the scores on either side of it" {
     == ["High Street", "Beacon Hill", "Orchard Way", "Quarry Close"]
   expect shown(tab, ".score strong")
     == ["2,523", "1,386", "163", "161", "140", "83", "77", "58", "26"]
+}
+
+test "a correction after the finish changes the banner and the report, and the test stays finished" {
+  detail = "1,485 L/h is lost in the 7 stretches not cut off. So far: Larkfield, 175 L/h."
+  tab = open_with(["2.69", "2.45", "1.00"])
+  reopen_and_finish(tab, [2, 1])
+  tap(tab, "Readings")
+  tap(tab, css("#reading-2"))
+  enter(tab, "2.40")
+  tap(tab, "Valves")
+  expect tab.is_visible("Finished, with every valve open")
+  expect shown(tab, banner_lines) == ["The worst wasn't reached", detail]
+  tap(tab, "See the report")
+  expect shown(tab, ".report h2") == ["The worst wasn't reached"]
+  expect tab.has_text(css(".report"), detail)
 }
 
 test "a correction that's abandoned changes nothing" {

@@ -159,6 +159,17 @@ test "a test that shut no valve has an empty valve log, and isn't kept" {
   expect tab.is_visible("Start the test") and shown(tab, ".earlier").is_empty()
 }
 
+test "a test that shut no valve is dated by its finish" {
+  tab = open_with(["2.00"])
+  expect shown(tab, banner_lines) == ["Nothing scored yet", "Work in from the far end."]
+  wait(24h + 10m)
+  tap(tab, "Finish the test")
+  tap(tab, "See the report")
+  expect shown(tab, ".report :is(.quiet, h2)")
+    == ["Heron Reach, Mar 2, 2027, 9:10 AM", "Nothing was scored"]
+  expect tab.has_text(css(".report"), "No valve has a reading.")
+}
+
 test "a test that's only finished at the next shift keeps the date of its own night" {
   tab = open_with(["2", "1"])
   tap(tab, "Start reopening")
