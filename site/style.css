@@ -2,7 +2,6 @@
 
 @palette { color: #5cc8f0 }
 
-/* Each color has one meaning wherever it appears. */
 :root {
   --night: #0a1018;
   --surface: #131d29;
@@ -10,11 +9,11 @@
   --line: #33465b;
   --ink: #e4ecf3;
   --quiet: #9db0c3;
-  --water: #5cc8f0;
-  --shut: #ffbe55;
-  --reopened: #74dba5;
-  --leak: #ff8478;
-  --risen: #cfaaff;
+  --water: #5cc8f0; /* The flow, and the page's own accent. */
+  --shut: #ffbe55; /* A valve is shut, or may be. */
+  --reopened: #74dba5; /* A valve is open again, or they all are. */
+  --leak: #ff8478; /* Where to listen. */
+  --doubt: #cfaaff; /* A reason to doubt a figure: a rise, a doubtful row or a banner's warning. */
   --thumb: 4rem;
   --radius: 14px;
   --font-size: 1rem;
@@ -32,9 +31,9 @@ h1, h2, h3, p, ol, ul, dl, dd, figure { margin: 0; }
 ol, ul { padding: 0; list-style: none; }
 h2 { font-size: 1.1875rem; line-height: 1.25; }
 .quiet { color: var(--quiet); }
-.flagged { display: flex; align-items: center; gap: 0.375rem; color: var(--risen); font-weight: 600; }
+.flagged { display: flex; align-items: center; gap: 0.375rem; color: var(--doubt); font-weight: 600; }
 .return-loss { font-size: 0.9375rem; }
-.doubtful { padding: 0.0625rem 0.375rem; border-radius: 0.25rem; background: var(--risen); color: var(--night); font-weight: 700; }
+.doubtful { padding: 0.0625rem 0.375rem; border-radius: 0.25rem; background: var(--doubt); color: var(--night); font-weight: 700; }
 
 button.big, .confirm-buttons button {
   min-height: var(--thumb);

@@ -1,6 +1,6 @@
 // Turns the ranking into the one thing that she needs to know, which is where to listen.
 import ./district { Valve }
-import ./scores { Score }
+import ./scores { Score, is_at_dry_valve, is_the_rest }
 import ./tally { Tally }
 import ./way_back { is_doubtful }
 
@@ -12,8 +12,8 @@ pub type Advice =
   | too_early
   // More stopped at a valve that should have been dry than any row loses.
   | unexplained(Score)
-  // The mains that are still on are worse, taken together, than the worst street so far.
-  | not_cut_off(rest: Score, so_far: Score?)
+  // The rest is worse than the worst street so far.
+  | rest_is_worse(rest: Score, so_far: Score?)
   | listen(Score)
   // A drop that was worth a walk didn't come back when its valve was reopened.
   | doubtful(Score)
@@ -24,7 +24,7 @@ pub fn advise(night: Tally) -> Advice {
   spec is_scored = night.readings.size >= 2
   claim (result is :too_early) == not is_scored
   claim (result is :unexplained(_)) == (is_scored and unexplained_fall(night) is not none)
-  claim (result is :not_cut_off(_, _))
+  claim (result is :rest_is_worse(_, _))
     == (is_scored and unexplained_fall(night) is none and is_the_rest_worse(night))
   claim (result is :doubtful(_))
     == (is_scored
@@ -38,7 +38,7 @@ pub fn advise(night: Tally) -> Advice {
 
   claim match result {
     :unexplained(fall) => unexplained_fall(night) == fall
-    :not_cut_off(rest, so_far) =>
+    :rest_is_worse(rest, so_far) =>
       scores.all_scores(night).has(rest) and is_the_rest(rest) and worst_street(night) == so_far
     :listen(street) => worst_street(night) == street
     :doubtful(row) => worst_doubtful(night) == row
@@ -60,10 +60,10 @@ pub fn advise(night: Tally) -> Advice {
   }
 
   prove if so_far is some(street) { scores.all_scores(night).has(street) }
-  if rest.is_untested() and rest.loss() >= least_loss {
-    street = so_far else return :not_cut_off(rest, none)
+  if rest.is_the_rest() and rest.loss() >= least_loss {
+    street = so_far else return :rest_is_worse(rest, none)
     if rest.loss_per_km() > street.loss_per_km() or rest.loss() > street.loss() {
-      return :not_cut_off(rest, street)
+      return :rest_is_worse(rest, street)
     }
   }
 
@@ -71,7 +71,7 @@ pub fn advise(night: Tally) -> Advice {
   if worst_doubtful(night) is some(row) { return :doubtful(row) }
 
   // No row loses 100 L/h, so a fall of that much would have been unexplained.
-  prove every score in scores.all_scores(night) { score.stretches.is_empty() or score.loss() < 100 }
+  prove every score in scores.all_scores(night) { is_at_dry_valve(score) or score.loss() < 100 }
 
   prove every score in scores.all_scores(night) { score.loss() < 100 }
   if scores.all_scores(night).any(score => score.loss() > 0) { :small_losses } else { :no_loss }
@@ -80,24 +80,22 @@ pub fn advise(night: Tally) -> Advice {
 // Returns the largest fall at a dry valve, if it's worth a walk and more than any row loses.
 fn unexplained_fall(night: Tally) -> Score? {
   claim (result is not none) == any fall in scores.all_scores(night) {
-    fall.stretches.is_empty()
+    is_at_dry_valve(fall)
       and fall.litres() >= 100
       and every row in scores.ranking(night) { row.loss() < fall.litres() }
   }
 
-  claim if result is some(fall) {
-    scores.all_scores(night).has(fall) and fall.stretches.is_empty()
-  }
+  claim if result is some(fall) { scores.all_scores(night).has(fall) and is_at_dry_valve(fall) }
 
   claim every other in scores.all_scores(night) {
-    if result is some(fall) and other.stretches.is_empty() {
+    if result is some(fall) and is_at_dry_valve(other) {
       other.litres() < fall.litres()
         or (other.litres() == fall.litres() and other.step >= fall.step)
     }
   }
 
-  strays = scores.all_scores(night).filter(score => score.stretches.is_empty())
-  fall = try strays.max_by(stray => stray.litres())
+  at_dry_valves = scores.all_scores(night).filter(score => score.is_at_dry_valve())
+  fall = try at_dry_valves.max_by(score => score.litres())
   outweighs_rows = scores.ranking(night).all(row => row.loss() < fall.litres())
   if fall.litres() >= least_loss and outweighs_rows { fall } else { none }
 }
@@ -112,7 +110,7 @@ fn worst_street(night: Tally) -> Score? {
   }
 
   claim every row in scores.all_scores(night) {
-    if not row.stretches.is_empty()
+    if not is_at_dry_valve(row)
         and not is_the_rest(row)
         and row.loss() >= 100
         and not is_doubtful(night, row) {
@@ -128,7 +126,7 @@ fn worst_street(night: Tally) -> Score? {
   }
 
   ranked.first_where(
-    row => not row.is_untested() and row.loss() >= least_loss and not is_doubtful(night, row)
+    row => not row.is_the_rest() and row.loss() >= least_loss and not is_doubtful(night, row)
   )
 }
 
@@ -162,9 +160,6 @@ proof fn no_row_outranks_an_earlier_one(night: Tally, at: Size) {
   if at > 0 { no_row_outranks_an_earlier_one(night, at - 1) }
 }
 
-// The rest is the row of several stretches that are still on supply.
-spec fn is_the_rest(row: Score) -> Bool { row.valve is none and row.stretches.size > 1 }
-
 spec fn ranks_above(row: Score, other: Score) -> Bool {
   row.loss_per_km() > other.loss_per_km()
     or (row.loss_per_km() == other.loss_per_km() and row.step < other.step)
@@ -195,9 +190,9 @@ pub proof fn a_lone_leak_is_found(night: Tally, step: Size) {
 
   spec leak = scores.score_at(night, step)
 
-  require not leak.stretches.is_empty() and leak.loss() >= 100 and not is_doubtful(night, leak)
+  require not is_at_dry_valve(leak) and leak.loss() >= 100 and not is_doubtful(night, leak)
   require every other in scores.all_scores(night) {
-    if other.stretches.is_empty() {
+    if is_at_dry_valve(other) {
       other.litres() <= leak.loss()
     } else {
       other.step == step or other.loss() < 100
@@ -207,7 +202,7 @@ pub proof fn a_lone_leak_is_found(night: Tally, step: Size) {
   claim advise(night) == :listen(leak)
 
   prove every row in scores.ranking(night) {
-    scores.all_scores(night).has(row) and not row.stretches.is_empty()
+    scores.all_scores(night).has(row) and not is_at_dry_valve(row)
   }
 
   prove every row in scores.ranking(night) { row == leak or row.loss() < 100 }
@@ -227,19 +222,19 @@ pub proof fn no_walk_is_wasted(night: Tally) {
 
 // Another is that she spends the night listening for a tap that a customer turned off.
 pub proof fn no_doubtful_row_is_named(night: Tally) {
-  claim if advise(night) is :listen(street) | :not_cut_off(_, some(street)) {
+  claim if advise(night) is :listen(street) | :rest_is_worse(_, some(street)) {
     not is_doubtful(night, street)
       and if way_back.return_loss(night, street) is some(loss) { loss >= 100 }
   }
 }
 
 // Another is that she acts on the ranking, though it has missed more water than any row loses.
-pub proof fn a_large_stray_fall_comes_first(night: Tally, step: Size) {
+pub proof fn a_large_fall_at_a_dry_valve_comes_first(night: Tally, step: Size) {
   require step + 1 < night.readings.size
 
   spec fall = scores.score_at(night, step)
 
-  require fall.stretches.is_empty() and fall.litres() >= 100
+  require is_at_dry_valve(fall) and fall.litres() >= 100
   require every row in scores.ranking(night) { row.loss() < fall.litres() }
 
   claim advise(night) is :unexplained(named) and named.litres() >= fall.litres()
@@ -273,16 +268,16 @@ pub fn follows_a_rise(night: Tally, score: Score) -> Bool {
 
 // Shutting a valve that has no water shouldn't move the meter. If it did, a reading is wrong or an
 // earlier valve is letting water by, and the ranking has missed that flow.
-pub fn valves_with_stray_drops(night: Tally) -> List<Valve> {
-  spec strays =
-    scores.all_scores(night).filter(score => score.stretches.is_empty() and score.flow != 0)
-  claim every score in strays { score.valve is some(valve) and result.has(valve) }
+pub fn dry_valves_where_flow_moved(night: Tally) -> List<Valve> {
+  spec to_warn_of =
+    scores.all_scores(night).filter(score => is_at_dry_valve(score) and score.flow != 0)
+  claim every score in to_warn_of { score.valve is some(valve) and result.has(valve) }
   claim every valve in result {
-    any score in strays { score.valve == valve }
+    any score in to_warn_of { score.valve == valve }
   }
 
   claim every i in 1..result.size { result[i - 1] < result[i] }
 
-  moved = scores.all_scores(night).filter(score => score.stretches.is_empty() and score.flow != 0)
+  moved = scores.all_scores(night).filter(score => score.is_at_dry_valve() and score.flow != 0)
   district.valves.filter(valve => moved.any(score => score.valve == valve))
 }

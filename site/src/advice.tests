@@ -39,7 +39,7 @@ test "a fall at a dry valve counts from 100 L/h" {
 test "the rest counts from 100 L/h" {
   var night = stepped(0.10, [(1, 0.10)])
   night.set_allowance(0)
-  expect advise(night) is :not_cut_off(_, _)
+  expect advise(night) is :rest_is_worse(_, _)
   expect night.correct(1, 0.09)
   expect advise(night) == :small_losses
 }
@@ -52,13 +52,13 @@ fn advise_without_homes(start: tally.Reading, steps: [(Valve, tally.Reading)]) -
 }
 
 test "the rest holds her back if it loses more than the street, but not if it loses the same" {
-  expect advise_without_homes(0.41, [(1, 0.21)]) is :not_cut_off(_, some(_))
+  expect advise_without_homes(0.41, [(1, 0.21)]) is :rest_is_worse(_, some(_))
   expect advise_without_homes(0.40, [(1, 0.20)]) is :listen(_)
 }
 
 // Valve 6 cuts off 2,660 m and leaves 1,490 m, so at 1.49 they both lose 1,000 L/h per km.
 test "the rest holds her back if it loses less but ranks higher, and not on a tie" {
-  expect advise_without_homes(4.15, [(6, 1.50)]) is :not_cut_off(_, some(_))
+  expect advise_without_homes(4.15, [(6, 1.50)]) is :rest_is_worse(_, some(_))
   expect advise_without_homes(4.15, [(6, 1.49)]) is :listen(_)
 }
 

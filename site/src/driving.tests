@@ -6,9 +6,9 @@ pub const header_lines = ".count, .supply span"
 pub const banner_box = ".verdict"
 pub const banner_lines = "{banner_box} :is(h2, p)"
 pub const headline = "{banner_box} h2"
-pub const headline_and_detail = "{banner_box} :is(h2, p:not(.risen))"
+pub const headline_and_detail = "{banner_box} :is(h2, p:not(.banner-warning))"
 pub const banner_sentences = "{banner_box} p"
-pub const banner_warnings = "{banner_box} .risen"
+pub const banner_warnings = "{banner_box} .banner-warning"
 
 pub const overtaken = "That wasn't saved. Another tab has changed the test."
 

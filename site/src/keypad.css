@@ -16,7 +16,7 @@ output { font-size: 2.5rem; font-weight: 600; }
 output.blank { color: var(--line); }
 .preview { margin-left: auto; color: var(--water); font-weight: 600; }
 .preview :global(svg) { margin-right: 0.25rem; }
-.preview.risen { color: var(--risen); }
+.preview.risen { color: var(--doubt); }
 .keys { display: grid; flex: 1; grid-template-columns: repeat(3, 1fr); gap: 0.5rem; }
 .keys button.big { min-height: 3.5rem; font-size: 2rem; font-weight: 500; }
 .radio { display: flex; align-items: center; gap: 0.5rem; color: var(--water); font-size: 1.25rem; font-weight: 600; }

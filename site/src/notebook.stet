@@ -23,7 +23,7 @@ pub type Change =
   | reopen(Valve)
   | mark_still_shut(Valve)
   | finish
-  | turn_page
+  | begin_new_test
   | scrap
 
 // Returns false if the change isn't allowed just now. `shown` is what was on her screen when she
@@ -71,14 +71,16 @@ pub fn Notebook.apply(edit self, change: Change, shown: Notebook, now: Moment) -
   // No earlier test is ever changed or lost.
   claim every at, kept in old @earlier { @earlier.get(at) == kept }
 
-  // Unless it's scrapped, a test goes only by turning the page, which keeps it if it was real and
+  // Unless it's scrapped, a test goes only when a new one begins, which keeps it if it was real and
   // shut a valve.
-  claim if old @current.is_started() and not @current.is_started() { change is :turn_page | :scrap }
+  claim if old @current.is_started() and not @current.is_started() {
+    change is :begin_new_test | :scrap
+  }
 
-  claim if change == :turn_page { result == old (shown == self and @current.is_finished()) }
+  claim if change == :begin_new_test { result == old (shown == self and @current.is_finished()) }
 
   claim if result
-      and change == :turn_page
+      and change == :begin_new_test
       and old (@practice_leak is none and @current.closures.size > 0) {
     @earlier == old @earlier + [old @current]
   }
@@ -107,7 +109,7 @@ pub fn Notebook.apply(edit self, change: Change, shown: Notebook, now: Moment) -
   }
 
   claim @current.allowance == old @current.allowance
-    or change is :set_allowance(_) | :turn_page | :scrap
+    or change is :set_allowance(_) | :begin_new_test | :scrap
 
   // A reading stays until she corrects it, takes back its valve, puts the finished test away or
   // scraps the test.
@@ -115,7 +117,7 @@ pub fn Notebook.apply(edit self, change: Change, shown: Notebook, now: Moment) -
     @current.readings.get(index) == reading or match change {
       :correct(corrected, _) => index == corrected
       :take_back(_) => index == old @current.closures.size
-      :turn_page => old @current.is_finished()
+      :begin_new_test => old @current.is_finished()
       :scrap => true
       else => false
     }
@@ -153,7 +155,7 @@ pub fn Notebook.apply(edit self, change: Change, shown: Notebook, now: Moment) -
       :correct_return(corrected, _) => index == corrected
       :mark_still_shut(valve) => not tally.was_shut_for(old @current, index, valve)
       :shut(_) => index == 0
-      :turn_page => old @current.is_finished()
+      :begin_new_test => old @current.is_finished()
       :scrap => true
       else => false
     }
@@ -178,7 +180,7 @@ pub fn Notebook.apply(edit self, change: Change, shown: Notebook, now: Moment) -
     :reopen(valve) => @current.reopen(valve, now)
     :mark_still_shut(valve) => @current.mark_still_shut(valve)
     :finish => @current.is_started() and @current.finish(now)
-    :turn_page => @turn_page()
+    :begin_new_test => @begin_new_test()
     :scrap => @scrap()
   }
 }
@@ -192,7 +194,7 @@ fn Notebook.set_practice(edit self, leak: Stretch?) {
 }
 
 // Puts a finished test away and begins a blank one. It's kept if it was real and shut a valve.
-fn Notebook.turn_page(edit self) -> Bool {
+fn Notebook.begin_new_test(edit self) -> Bool {
   claim result == old @current.is_finished()
   claim if result {
     @current == Tally() and @practice_leak is none

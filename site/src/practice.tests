@@ -16,7 +16,7 @@ test "wherever the leak is, she's sent there as soon as it's cut off, and never 
       steps.push((valve, meter(leak, shut)))
       given = advice.advise(stepped(meter(leak, []), steps))
       if leak.has_water(shut) and valve < 8 {
-        expect given is :not_cut_off(_, _)
+        expect given is :rest_is_worse(_, _)
       } else {
         expect given is :listen(score) and score.stretches == [leak]
       }

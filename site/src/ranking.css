@@ -14,7 +14,7 @@ ol { display: grid; gap: 0.5rem; }
 }
 
 .score.worst { --tone: var(--leak); }
-.score.untested { border: 1px dashed var(--line); background: none; --tone: var(--quiet); }
+.score.rest { border: 1px dashed var(--line); background: none; --tone: var(--quiet); }
 .score h3 { font-size: 1.1875rem; }
 .score strong { color: var(--tone); font-size: 1.5rem; }
 .score p, .bar { grid-column: 2 / -1; }

@@ -32,7 +32,7 @@ view Row(rank: Int, score: Score, worst: Int, is_suspect: Bool) {
   rate = score.loss_per_km()
   percent = if 0 < rate <= worst { rate * 100 / worst } else { 0 }
 
-  <li class="score" class.worst={is_suspect} class.untested={score.is_untested()}>
+  <li class="score" class.worst={is_suspect} class.rest={score.is_the_rest()}>
     <span class="rank">"{rank}{ordinal_ending(rank)}"</span>
     <h3>{words.place(score)}</h3>
     <strong>{figure(rate)}</strong>

@@ -22,7 +22,7 @@ button.reading {
 .reading > :nth-child(even) { justify-self: end; }
 .reading strong { font-size: 1.5rem; }
 .reading small { color: var(--quiet); font-size: 0.9375rem; font-weight: 500; }
-.reading small.flagged { color: var(--risen); font-weight: 700; }
+.reading small.flagged { color: var(--doubt); font-weight: 700; }
 .reading .flagged :global(svg) { width: 1rem; height: 1rem; }
 
 /* A return flow is joined to the foot of its reading. */

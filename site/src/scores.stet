@@ -16,8 +16,17 @@ pub data Score {
 
 pub fn Score.has_risen(self) -> Bool { @flow < 0 }
 
-// Whether this is what's left on supply, and more valves could still divide it.
-pub fn Score.is_untested(self) -> Bool { @valve is none and @stretches.size > 1 }
+// The rest is the row of several stretches that are still on supply, which more valves could
+// divide.
+pub fn Score.is_the_rest(self) -> Bool { @valve is none and @stretches.size > 1 }
+
+// A dry valve had no water when it was shut, so it cut nothing off, and its score has no row.
+pub fn Score.is_at_dry_valve(self) -> Bool { @stretches.is_empty() }
+
+// Claims use these two in place of the methods above, so that one slip can't change both.
+pub spec fn is_the_rest(row: Score) -> Bool { row.valve is none and row.stretches.size > 1 }
+
+pub spec fn is_at_dry_valve(score: Score) -> Bool { score.stretches.is_empty() }
 
 pub fn Score.metres(self) -> Int { @stretches.sum(stretch => stretch.metres) }
 
@@ -47,7 +56,7 @@ pub fn Score.loss(self) -> Int {
 // A loss never rounds down to 0, where it could rank behind a stretch that loses nothing.
 pub fn Score.loss_per_km(self) -> Int {
   spec metres = @stretches.sum(stretch => stretch.metres)
-  claim if not @stretches.is_empty() {
+  claim if not is_at_dry_valve(self) {
     if 0 < @loss() * 1000 < metres {
       result == 1
     } else {
@@ -55,7 +64,7 @@ pub fn Score.loss_per_km(self) -> Int {
     }
   }
 
-  claim (result > 0) == (@loss() > 0 and not @stretches.is_empty())
+  claim (result > 0) == (@loss() > 0 and not is_at_dry_valve(self))
 
   if @metres() == 0 { return 0 }
   nearest = (@loss() * 1000 + @metres() / 2).floor_div(@metres())
@@ -150,7 +159,7 @@ pub fn total_drop(night: Tally) -> Flow {
 
 // Returns the scores that have some pipe to their name, with the worst first.
 pub fn ranking(night: Tally) -> List<Score> {
-  claim is_permutation(result, all_scores(night).filter(score => not score.stretches.is_empty()))
+  claim is_permutation(result, all_scores(night).filter(score => not is_at_dry_valve(score)))
   claim every i in 1..result.size { result[i - 1].loss_per_km() >= result[i].loss_per_km() }
   claim every i in 1..result.size {
     if result[i - 1].loss_per_km() == result[i].loss_per_km() {
@@ -158,14 +167,14 @@ pub fn ranking(night: Tally) -> List<Score> {
     }
   }
 
-  var ranked = all_scores(night).filter(score => not score.stretches.is_empty())
+  var ranked = all_scores(night).filter(score => not score.is_at_dry_valve())
   ranked.sort_by(score => (-score.loss_per_km(), score.step))
   ranked
 }
 
 pub proof fn the_worst_is_ranked_first(night: Tally, score: Score) {
   require all_scores(night).has(score)
-  claim if not score.stretches.is_empty() {
+  claim if not is_at_dry_valve(score) {
     ranking(night).first() is some(worst) and worst.loss_per_km() >= score.loss_per_km()
   }
 }

@@ -92,7 +92,7 @@ test "the next test opens on Valves, and has nothing of the scrapped one" {
   tap(tab, "Valves")
   step(tab, 1, "2.45")
   tap(tab, "Ranking")
-  expect shown(tab, ".score:not(.untested) :is(h3, .working)")
+  expect shown(tab, ".score:not(.rest) :is(h3, .working)")
     == ["Larkfield", "240 L/h, less 65 for 38 homes, over 420 m"]
 }
 

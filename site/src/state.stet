@@ -169,7 +169,7 @@ pub fn finish() {
 }
 
 pub fn begin_new_test() {
-  if save(:turn_page) { reset_screen() }
+  if save(:begin_new_test) { reset_screen() }
 }
 
 // If she says yes, this returns the notebook that she was asked about. Another tab may have saved

@@ -16,7 +16,7 @@ button.valve.shut { background: var(--shut); color: var(--night); }
 button.valve.reopened { background: #14352a; color: var(--reopened); }
 button.valve[aria-current="step"] { border-color: var(--night); box-shadow: 0 0 0 3px var(--ink); }
 
-.flag { position: absolute; top: -4px; right: -4px; display: grid; padding: 0.25rem; border: 2px solid var(--night); border-radius: 50%; background: var(--risen); color: var(--night); }
+.flag { position: absolute; top: -4px; right: -4px; display: grid; padding: 0.25rem; border: 2px solid var(--night); border-radius: 50%; background: var(--doubt); color: var(--night); }
 .valve .flag :global(svg) { width: 1rem; height: 1rem; }
 
 @media (min-width: 52rem) {

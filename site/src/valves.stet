@@ -5,7 +5,7 @@ import ./scores
 import ./state
 
 pub view Valves() {
-  <section class="screen pad">
+  <section class="screen">
     if state.stage == :finished and state.practice_leak is some(leak) {
       <h2>"The leak was on {leak.street}"</h2>
     } else {

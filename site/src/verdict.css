@@ -10,14 +10,14 @@
 
   /* Its foot glows while there's more to scroll to. The first layer covers that at the end. */
   overflow-y: auto;
-  scrollbar-color: var(--risen) transparent;
+  scrollbar-color: var(--doubt) transparent;
   background:
     linear-gradient(var(--ground) 0 0) bottom / 100% 1.5rem no-repeat local,
-    linear-gradient(transparent, var(--risen)) bottom / 100% 0.75rem no-repeat,
+    linear-gradient(transparent, var(--doubt)) bottom / 100% 0.75rem no-repeat,
     var(--ground);
 }
 
 .verdict.found { --ground: #35191b; color: var(--leak); }
 .verdict > :global(svg) { width: 1.875rem; height: 1.875rem; }
 p { color: var(--ink); font-size: 0.9375rem; line-height: 1.3; }
-p.risen { color: var(--risen); }
+p.banner-warning { color: var(--doubt); }

@@ -12,7 +12,7 @@ pub view Verdict() {
     <div>
       <h2>{@verdict.headline}</h2>
       <p>{@verdict.detail}</p>
-      for warning in words.warnings(state.night) { <p class="risen">{warning}</p> }
+      for warning in words.warnings(state.night) { <p class="banner-warning">{warning}</p> }
     </div>
   </div>
 }

@@ -1,7 +1,7 @@
 // Checks each drop against the flow that came back when its valve was reopened.
 import ./advice { least_loss }
 import ./district { Valve }
-import ./scores { Score }
+import ./scores { Score, is_at_dry_valve }
 import ./tally { Reading, Tally }
 
 // How far the closing flow has to be from the start to get a warning, in litres an hour.
@@ -12,7 +12,7 @@ pub fn return_loss(night: Tally, row: Score) -> Int? {
   spec is_last_drop = row.step + 2 == night.readings.size
   claim (result is not none)
     == (row.valve is not none
-      and not row.stretches.is_empty()
+      and not is_at_dry_valve(row)
       and night.return_flows.has(row.step)
       and (night.return_flows.has(row.step + 1) or is_last_drop))
   claim if result is some(loss) and night.return_flows.get(row.step) is some(open) {
@@ -20,7 +20,7 @@ pub fn return_loss(night: Tally, row: Score) -> Int? {
     loss + row.home_use() == (open.units - shut.units) * 10
   }
 
-  if row.valve is none or row.stretches.is_empty() { return none }
+  if row.valve is none or row.is_at_dry_valve() { return none }
   earlier = try night.return_flows.get(row.step)
   stand_in: Reading? = if row.step + 2 == night.readings.size {
     night.readings.last()

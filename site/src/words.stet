@@ -26,7 +26,7 @@ pub fn flow_figure(flow: Flow) -> Text { "{flow}".replace("-", "−") }
 pub fn place(score: Score) -> Text {
   claim if score.stretches is [only] { result == only.street }
 
-  if score.is_untested() { return "{score.stretches.size} stretches not cut off" }
+  if score.is_the_rest() { return "{score.stretches.size} stretches not cut off" }
   match score.stretches.reversed() {
     [] => "Already cut off"
     [only] => only.street
@@ -47,7 +47,8 @@ pub fn verdict(night: Tally) -> Verdict {
   claim match advice.advise(night) {
     :too_early => result.headline is "Nothing scored yet" | "Nothing was scored"
     :unexplained(_) => result.headline == "A drop isn't explained"
-    :not_cut_off(_, _) => result.headline is "The worst is still ahead" | "The worst wasn't reached"
+    :rest_is_worse(_, _) =>
+      result.headline is "The worst is still ahead" | "The worst wasn't reached"
     :listen(score) => result.headline == "Listen on {place(score)}"
     :doubtful(_) => result.headline == "A drop didn't come back"
     :small_losses | :no_loss => true
@@ -87,7 +88,7 @@ pub fn verdict(night: Tally) -> Verdict {
           + "and {figure(back)} on the way back.",
       }
     }
-    :not_cut_off(rest, so_far) => Verdict {
+    :rest_is_worse(rest, so_far) => Verdict {
       headline: if night.is_stepping() {
         "The worst is still ahead"
       } else {
@@ -102,12 +103,12 @@ pub fn verdict(night: Tally) -> Verdict {
 // Returns any reasons to doubt the verdict.
 pub fn warnings(night: Tally) -> List<Text> {
   var found = List<Text>()
-  if advice.advise(night) is :listen(score) | :doubtful(score) | :not_cut_off(score, _)
+  if advice.advise(night) is :listen(score) | :doubtful(score) | :rest_is_worse(score, _)
       and advice.follows_a_rise(night, score) {
     found.push("This follows a rise, so it may be overstated.")
   }
 
-  moved = advice.valves_with_stray_drops(night)
+  moved = advice.dry_valves_where_flow_moved(night)
   if not moved.is_empty() {
     found.push("The flow moved at {name_valves(moved)}, which should have been dry.")
   }
