@@ -1,5 +1,4 @@
 // Turns the ranking into the one thing that she needs to know, which is where to listen.
-import ./district { Valve }
 import ./scores { Score, is_at_dry_valve, is_the_rest }
 import ./tally { Tally }
 import ./way_back { is_doubtful }
@@ -256,28 +255,4 @@ proof fn the_homes_use_each_drop(night: Tally, steps: Size) {
     <= scores.all_scores(night)[..steps].sum(score => score.home_use())
 
   if steps > 0 { the_homes_use_each_drop(night, steps - 1) }
-}
-
-// Whatever made a reading rise may have stopped by the next one, which would swell that drop.
-pub fn follows_a_rise(night: Tally, score: Score) -> Bool {
-  require score.step < night.readings.size
-  claim result == (score.step > 0 and night.readings[score.step] > night.readings[score.step - 1])
-
-  score.step > 0 and scores.score_at(night, score.step - 1).has_risen()
-}
-
-// Shutting a valve that has no water shouldn't move the meter. If it did, a reading is wrong or an
-// earlier valve is letting water by, and the ranking has missed that flow.
-pub fn dry_valves_where_flow_moved(night: Tally) -> List<Valve> {
-  spec to_warn_of =
-    scores.all_scores(night).filter(score => is_at_dry_valve(score) and score.flow != 0)
-  claim every score in to_warn_of { score.valve is some(valve) and result.has(valve) }
-  claim every valve in result {
-    any score in to_warn_of { score.valve == valve }
-  }
-
-  claim every i in 1..result.size { result[i - 1] < result[i] }
-
-  moved = scores.all_scores(night).filter(score => score.is_at_dry_valve() and score.flow != 0)
-  district.valves.filter(valve => moved.any(score => score.valve == valve))
 }

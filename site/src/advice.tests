@@ -1,3 +1,4 @@
+import ./district { Valve }
 import ./examples { stepped }
 
 // In both of these, 1 L/h is lost along more than 2 km, after a stretch that loses exactly nothing.

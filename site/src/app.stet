@@ -4,6 +4,7 @@ import widgets/dialog
 import widgets/tabs
 import widgets/toasts
 import ./awake
+import ./banner { Banner }
 import ./counter { Counter }
 import ./district { Valve }
 import ./district_map { DistrictMap }
@@ -14,7 +15,6 @@ import ./readings { Readings }
 import ./report { Report }
 import ./state
 import ./valves { Valves }
-import ./verdict { Verdict }
 import ./welcome { Welcome }
 
 // There may be little or no signal in the street. An address that isn't listed would wait for it.
@@ -133,7 +133,7 @@ view OpenAgain(valve: Valve, on.close) {
 }
 
 view Screens() {
-  <Verdict/>
+  <Banner/>
   <tabs.Panel id="screens" class="screen">
     match @screen {
       :valves => <Valves/>

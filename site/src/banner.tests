@@ -1,6 +1,5 @@
 // What the banner says, and that the rest of the page goes by it.
 import test_tabs { BrowserTab, css }
-import ./advice
 import ./district { Valve }
 import ./driving {
   banner_lines, banner_sentences, banner_warnings, correct_return, enter, finish_short_night,
@@ -10,7 +9,6 @@ import ./driving {
 import ./examples { finished, troubled_night }
 import ./planting { open_on_night }
 import ./tally { Reading }
-import ./words
 
 with test_tabs
 
@@ -339,7 +337,7 @@ test "whatever the night, the warning names just the dry valves where the flow m
     shut.push(closure.valve)
   }
 
-  named = words.warnings(night)
+  named = verdict.warnings(night)
     .filter(warning => warning.starts_with("The flow moved at"))
     .flat_map(warning => warning.bytes.filter_map(byte => byte.to_digit(10)))
   expect named.map(Int) == moved.sorted().map(Int)
@@ -371,7 +369,7 @@ test "the closing flow gets its warning even if nothing was scored" {
 }
 
 test "the warnings keep their order, and name the doubtful valves by number" {
-  expect words.warnings(troubled_night()) == [
+  expect verdict.warnings(troubled_night()) == [
     "This follows a rise, so it may be overstated.",
     "The flow moved at valve 3, which should have been dry.",
     "Too little came back at valves 1, 2, 4 and 7. Are they fully open?",
@@ -395,9 +393,9 @@ test "whatever was saved, the map, the chart, the report and the list follow the
   }
 
   tab = open_on_night(night)
-  given = shown(tab, headline)
+  in_banner = shown(tab, headline)
   sentences = shown(tab, banner_sentences).join(" ")
-  expect given[0].starts_with("Listen on") != streets.is_empty()
+  expect in_banner[0].starts_with("Listen on") != streets.is_empty()
   expect shown(tab, ".map .suspect text") == streets
   tap(tab, "Readings")
   expect shown(tab, ".staircase g:has(.worst) text") == columns
@@ -405,7 +403,7 @@ test "whatever was saved, the map, the chart, the report and the list follow the
   tap(tab, "New test")
   if steps.is_empty() { return }
 
-  expect shown(tab, ".earlier span") == given
+  expect shown(tab, ".earlier span") == in_banner
   tap(tab, css(".earlier"))
-  expect shown(tab, ".report h2") == given and tab.has_text(css(".report"), sentences)
+  expect shown(tab, ".report h2") == in_banner and tab.has_text(css(".report"), sentences)
 }

@@ -3,7 +3,7 @@ import test_tabs { BrowserTab, css, open_tab, wait }
 
 pub const header_lines = ".count, .supply span"
 
-pub const banner_box = ".verdict"
+pub const banner_box = ".banner"
 pub const banner_lines = "{banner_box} :is(h2, p)"
 pub const headline = "{banner_box} h2"
 pub const headline_and_detail = "{banner_box} :is(h2, p:not(.banner-warning))"

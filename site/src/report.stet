@@ -8,6 +8,7 @@ import widgets/toasts
 import ./district
 import ./scores
 import ./tally { Tally }
+import ./verdict { verdict_of }
 import ./way_back
 import ./words
 
@@ -31,7 +32,7 @@ pub view Report(night: Tally, is_practice: Bool, on.close) {
   <dialog.Dialog class="report" aria-label="Report" on.close={on.close()}>
     <div class="contents" tabindex="0" autofocus>
       <p class="quiet">{@title}</p>
-      <h2>{words.verdict(night).headline}</h2>
+      <h2>{verdict_of(night).headline}</h2>
       <p>{summary(night)}</p>
       <Losses night={night}/>
       <data_table.Table
@@ -109,8 +110,8 @@ pub fn date_of(night: Tally) -> Text {
 }
 
 fn summary(night: Tally) -> Text {
-  var sentences: List<Text> = [words.verdict(night).detail]
-  sentences.append(words.warnings(night))
+  var sentences: List<Text> = [verdict_of(night).detail]
+  sentences.append(verdict.warnings(night))
   if night.readings.first() is some(start) { sentences.push("The starting flow was {start} m³/h.") }
   sentences.push(match night.closing_flow() {
     some(closing) => "The closing flow was {closing} m³/h."
@@ -169,7 +170,7 @@ fn flow_after(night: Tally, step: Size) -> Text {
 }
 
 fn as_text(title: Str, night: Tally) -> Text {
-  var text = "Step test of {title}\n{words.verdict(night).headline}. {summary(night)}\n"
+  var text = "Step test of {title}\n{verdict_of(night).headline}. {summary(night)}\n"
   text.add("\nLosses, worst first\n")
   for loss in losses(night) {
     text.add("{loss.place}: {loss.litres} L/h, {loss.per_km} per km")

@@ -1,6 +1,6 @@
 import ./report
 import ./state
-import ./words
+import ./verdict { verdict_of }
 
 pub view Welcome() {
   <section class="screen welcome">
@@ -26,7 +26,7 @@ view EarlierTests() {
   <h3>"Earlier tests"</h3>
   for at, night in state.earlier.reversed() key at {
     <button class="big earlier" on.click={state.show_report(night)}>
-      <span>{words.verdict(night).headline}</span>
+      <span>{verdict_of(night).headline}</span>
       <small>{report.date_of(night)}</small>
     </button>
   }

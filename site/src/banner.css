@@ -1,4 +1,4 @@
-.verdict {
+.banner {
   display: grid;
   grid-template-columns: auto 1fr;
   align-items: center;
@@ -17,7 +17,7 @@
     var(--ground);
 }
 
-.verdict.found { --ground: #35191b; color: var(--leak); }
-.verdict > :global(svg) { width: 1.875rem; height: 1.875rem; }
+.banner.found { --ground: #35191b; color: var(--leak); }
+.banner > :global(svg) { width: 1.875rem; height: 1.875rem; }
 p { color: var(--ink); font-size: 0.9375rem; line-height: 1.3; }
 p.banner-warning { color: var(--doubt); }
