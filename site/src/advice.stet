@@ -1,10 +1,7 @@
 // Turns the ranking into the one thing that she needs to know, which is where to listen.
-import ./scores { Score, is_at_dry_valve, is_the_rest }
+import ./scores { Score, is_at_dry_valve, is_the_rest, least_loss }
 import ./tally { Tally }
 import ./way_back { is_doubtful }
-
-// The least loss that's worth a walk, in litres an hour.
-pub const least_loss = 100
 
 // The first of these that applies is given.
 pub type Advice =
@@ -117,14 +114,8 @@ fn worst_street(night: Tally) -> Score? {
     }
   }
 
-  ranked = scores.ranking(night)
-  prove every lower in 0..ranked.size {
-    every higher in 0..=lower { not ranks_above(ranked[lower], ranked[higher]) }
-  } by {
-    no_row_outranks_an_earlier_one(night, lower)
-  }
-
-  ranked.first_where(
+  proof the_ranking_is_in_order(night)
+  scores.ranking(night).first_where(
     row => not row.is_the_rest() and row.loss() >= least_loss and not is_doubtful(night, row)
   )
 }
@@ -138,15 +129,23 @@ fn worst_doubtful(night: Tally) -> Score? {
     if is_doubtful(night, row) { result is some(worst) and not ranks_above(row, worst) }
   }
 
-  ranked = scores.ranking(night)
+  proof the_ranking_is_in_order(night)
+  scores.ranking(night).first_where(row => is_doubtful(night, row))
+}
+
+// The first row of some kind is the highest of that kind only if any two rows are in order, and the
+// ranking's own claims compare just neighbors.
+proof fn the_ranking_is_in_order(night: Tally) {
+  spec ranked = scores.ranking(night)
+  claim every lower in 0..ranked.size {
+    every higher in 0..=lower { not ranks_above(ranked[lower], ranked[higher]) }
+  }
+
   prove every lower in 0..ranked.size {
     every higher in 0..=lower { not ranks_above(ranked[lower], ranked[higher]) }
   } by {
-    // The ranking's own claims compare only neighbors.
     no_row_outranks_an_earlier_one(night, lower)
   }
-
-  ranked.first_where(row => is_doubtful(night, row))
 }
 
 proof fn no_row_outranks_an_earlier_one(night: Tally, at: Size) {

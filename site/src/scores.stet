@@ -2,6 +2,9 @@
 import ./district { Stretch, Valve }
 import ./tally { Allowance, Closure, Flow, Reading, Tally }
 
+// The least loss that's worth a walk, in litres an hour.
+pub const least_loss = 100
+
 // There's a score for each reading. Most hold the drop from that reading to the next, and the last
 // holds the latest reading itself, which feeds whatever hasn't been cut off.
 pub data Score {
@@ -32,12 +35,19 @@ pub fn Score.metres(self) -> Int { @stretches.sum(stretch => stretch.metres) }
 
 pub fn Score.homes(self) -> Int { @stretches.sum(stretch => stretch.homes) }
 
+// Returns a flow in litres an hour.
+pub fn litres_of(flow: Flow) -> Int {
+  // A flow counts hundredths of a cubic metre, and a cubic metre is 1,000 litres.
+  claim result * 100 == flow.units * 1000
+
+  flow.units * 10
+}
+
 // This and the next two are in litres an hour.
 pub fn Score.litres(self) -> Int {
-  // A flow counts hundredths of a cubic metre, and a cubic metre is 1,000 litres.
   claim result * 100 == @flow.units * 1000
 
-  @flow.units * 10
+  litres_of(@flow)
 }
 
 pub fn Score.home_use(self) -> Int {

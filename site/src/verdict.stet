@@ -38,7 +38,7 @@ pub fn verdict_of(night: Tally) -> Verdict {
     }
     :small_losses => Verdict {
       headline: "No clear leak",
-      detail: "Every loss is under {advice.least_loss} L/h.",
+      detail: "Every loss is under {scores.least_loss} L/h.",
     }
     :unexplained(score) => Verdict {
       headline: "A drop isn't explained",

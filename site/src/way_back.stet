@@ -1,7 +1,6 @@
 // Checks each drop against the flow that came back when its valve was reopened.
-import ./advice { least_loss }
 import ./district { Valve }
-import ./scores { Score, is_at_dry_valve }
+import ./scores { Score, is_at_dry_valve, least_loss, litres_of }
 import ./tally { Reading, Tally }
 
 // How far the closing flow has to be from the start to get a warning, in litres an hour.
@@ -21,15 +20,17 @@ pub fn return_loss(night: Tally, row: Score) -> Int? {
   }
 
   if row.valve is none or row.is_at_dry_valve() { return none }
-  earlier = try night.return_flows.get(row.step)
+  flow_open = try night.return_flows.get(row.step)
+
+  // The way back begins at the latest reading, so that stands in for its own return flow.
   stand_in: Reading? = if row.step + 2 == night.readings.size {
     night.readings.last()
   } else {
     none
   }
 
-  later = night.return_flows.get(row.step + 1) else try stand_in
-  Score { ..row, flow: earlier - later }.loss()
+  flow_shut = night.return_flows.get(row.step + 1) else try stand_in
+  litres_of(flow_open - flow_shut) - row.home_use()
 }
 
 pub fn is_doubtful(night: Tally, row: Score) -> Bool {
@@ -62,7 +63,7 @@ pub fn closing_gap(night: Tally) -> Int? {
   }
 
   closing = try night.closing_flow()
-  gap = (closing - night.readings[0]).units * 10
+  gap = litres_of(closing - night.readings[0])
   if gap.abs() >= least_gap { gap } else { none }
 }
 
