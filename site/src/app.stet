@@ -10,6 +10,7 @@ import ./district { Valve }
 import ./district_map { DistrictMap }
 import ./keypad { Keypad }
 import ./notebook { Notebook }
+import ./overlays
 import ./ranking { Ranking }
 import ./readings { Readings }
 import ./report { Report }
@@ -65,7 +66,7 @@ var screen = Screen.valves
 live screen_lock = awake.keep_awake(not state.shut_valves.is_empty())
 
 // This matters only on a phone, since a wide window always shows the map.
-live has_room_for_map = state.keypad is none and @screen == :valves
+live has_room_for_map = overlays.keypad is none and @screen == :valves
 
 // The map's valves are small, so one never leaves the count without a question.
 fn press_on_map(valve: Valve) {
@@ -81,7 +82,7 @@ task open_each_test_on_valves {
 }
 
 task show_each_screen_from_its_top {
-  restart on @screen, state.keypad
+  restart on @screen, overlays.keypad
 
   Window.scroll_to("top")
 }
@@ -93,12 +94,12 @@ task ask_before_losing_the_count {
 }
 
 view Page() {
-  <div id="top" class="app dark" class.settling={state.settle.running}>
+  <div id="top" class="app dark" class.settling={overlays.settle.running}>
     <Counter/>
     <main class.with-map={@has_room_for_map} class.under-way={state.stage != :unstarted}>
       <div class="map-frame"><DistrictMap night={state.night} on.press={press_on_map(value)}/></div>
       <div class="screen work" tabindex="-1">
-        if state.keypad is some(entry) {
+        if overlays.keypad is some(entry) {
           <Keypad key={entry} entry={entry}/>
         } else if state.stage != :unstarted {
           <Screens/>
@@ -107,15 +108,15 @@ view Page() {
         }
       </div>
     </main>
-    if state.reported is some(night) {
+    if overlays.reported is some(night) {
       <Report
         night={night}
         is_practice={state.practice_leak is not none and night == state.night}
-        on.close={state.show_report(none)}
+        on.close={overlays.close_report()}
       />
     }
-    if state.valve_to_open is some(valve) {
-      <OpenAgain valve={valve} on.close={state.tell_to_open(none)}/>
+    if overlays.valve_to_open is some(valve) {
+      <OpenAgain valve={valve} on.close={overlays.close_notice()}/>
     }
     <dialog.ConfirmDialog/>
     <toasts.ToastList/>

@@ -1,5 +1,6 @@
 import widgets/relative_time { RelativeTime }
 import ./district
+import ./overlays
 import ./state
 import ./way_back
 
@@ -8,7 +9,7 @@ pub view Counter() {
   live count = state.shut_valves.size
 
   // The header stays in sight above an earlier test's report, and mustn't contradict that either.
-  live may_be_dry = way_back.may_be_dry(state.reported else state.night)
+  live may_be_dry = way_back.may_be_dry(overlays.reported else state.night)
 
   <header class.any-shut={@count > 0 or state.is_count_lost} class.may-be-dry={@may_be_dry}>
     <p class="count" role="status">

@@ -1,6 +1,7 @@
 import icons { Icon }
+import ./overlays { Entry }
 import ./practice
-import ./state { Entry }
+import ./state
 import ./tally { Reading }
 import ./typing
 import ./words
@@ -18,7 +19,7 @@ pub view Keypad(entry: Entry) {
     if event.ctrl or event.alt or event.meta { return }
     match event.key {
       "Backspace" => @typed = typing.without_last_key(@typed)
-      "Escape" => state.close_keypad()
+      "Escape" => overlays.close_keypad()
       else => @typed = typing.with_key(@typed, event.key)
     }
   }
@@ -37,7 +38,7 @@ pub view Keypad(entry: Entry) {
           }
         }
       </div>
-      <button class="big square" aria-label="Close the keypad" on.click={state.close_keypad()}>
+      <button class="big square" aria-label="Close the keypad" on.click={overlays.close_keypad()}>
         <Icon name={icons.x}/>
       </button>
     </div>
@@ -74,7 +75,7 @@ pub view Keypad(entry: Entry) {
         <button class="big" on.click={state.ask_to_take_back(latest.valve)}>"Wrong valve"</button>
       }
       if entry is :return_flow(index) and state.night.due_return() == index {
-        <button class="big" on.click={state.close_keypad()}>"Skip"</button>
+        <button class="big" on.click={overlays.close_keypad()}>"Skip"</button>
       }
       <button class="big primary" disabled={@reading is none} on.click={save()}>
         "Save reading"

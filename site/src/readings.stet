@@ -1,4 +1,5 @@
 import icons { Icon }
+import ./overlays
 import ./scores
 import ./staircase { Staircase }
 import ./state
@@ -37,7 +38,7 @@ view Balance() {
 view Row(index: Size, reading: Reading) {
   score: scores.Score? = if index > 0 { scores.score_at(state.night, index - 1) } else { none }
 
-  <button class="big reading" id="reading-{index}" on.click={state.open_keypad(:reading(index))}>
+  <button class="big reading" id="reading-{index}" on.click={overlays.open_keypad(:reading(index))}>
     <span>{words.reading_name(state.night, index)}</span>
     <strong>"{reading}"</strong>
     if score is some(drop) {
@@ -59,7 +60,7 @@ view ReturnFlow(index: Size) {
   <button
     class="big return-flow"
     id="return-{index}"
-    on.click={state.open_keypad(:return_flow(index))}
+    on.click={overlays.open_keypad(:return_flow(index))}
   >
     <Icon name={icons.corner_down_right}/>
     <span>"{words.return_name(index)} "</span>

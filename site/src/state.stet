@@ -4,8 +4,9 @@ import widgets/dialog
 import widgets/toasts
 import ./district { Stretch, Valve }
 import ./notebook { Change, Notebook }
+import ./overlays { Entry, close_keypad, open_keypad }
 import ./progress { next_valve, stage_of, position_of }
-import ./tally { Allowance, Reading, Tally }
+import ./tally { Allowance, Reading }
 
 // The `:unsent` area outlasts a killed browser, which mustn't forget a shut valve. Stet's
 // notice of a failed save would cover the keypad, so the counter has a warning of its own.
@@ -28,48 +29,10 @@ pub live suggested_valve = next_valve(@night, @stage)
 
 var chose_to_reopen = false
 
-// What the keypad is open for. Both cases hold the index of a reading.
-pub type Entry = reading(Size) | return_flow(Size)
-pub var keypad: Entry? = none
-
-// The test whose report is open.
-pub var reported: Tally? = none
-
-// A valve that she tapped before the starting flow, and has been told to open again.
-pub var valve_to_open: Valve? = none
-
-// A glove often taps twice. Taps are ignored for a moment after the screen changes, so that the
-// second one can't land on whatever has just appeared.
-pub action settle() {
-  restart if running
-
-  await sleep(350ms)
-}
-
-pub fn open_keypad(entry: Entry) {
-  @keypad = entry
-  settle()
-}
-
-pub fn close_keypad() {
-  @keypad = none
-  settle()
-}
-
-pub fn show_report(finished: Tally?) {
-  @reported = finished
-  settle()
-}
-
-pub fn tell_to_open(valve: Valve?) {
-  @valve_to_open = valve
-  settle()
-}
-
 // What she was in the middle of may no longer apply, as when another tab has changed the test.
 fn reset_screen() {
   @chose_to_reopen = false
-  @reported = none
+  overlays.close_report()
   close_keypad()
 }
 
@@ -128,7 +91,7 @@ pub fn press_valve(valve: Valve) {
     (:shut, _) if is_reopening() => reopen(valve)
     (:shut, _) => ask_if_reopened(valve)
     (:open, :shutting) => shut(valve)
-    (:open, :unstarted) => tell_to_open(valve)
+    (:open, :unstarted) => overlays.open_notice(valve)
     (:open, :waiting(other)) => ask_if_shut(valve, "Valve {other} still needs its reading.")
     (:open, :too_soon(_)) => ask_if_shut(valve, "An earlier valve has no reading.")
     (:open, :reopening) => ask_if_shut(valve, "You're reopening now.")
@@ -143,7 +106,7 @@ fn is_count_known() -> Bool { not @is_count_lost }
 
 fn refuse(valve: Valve, reason: Str) {
   toasts.show("Valve {valve} isn't counted as shut. {reason}")
-  settle()
+  overlays.settle()
 }
 
 fn shut(valve: Valve) {
@@ -161,7 +124,7 @@ fn reopen(valve: Valve, asked_about: Notebook? = none) {
 
 pub fn choose_to_reopen(is_chosen: Bool) {
   @chose_to_reopen = is_chosen
-  settle()
+  overlays.settle()
 }
 
 pub fn finish() {
@@ -178,7 +141,7 @@ fn ask(question: Str, detail: Str, yes: Str, no: Str, is_destructive: Bool = fal
   claim result is none or result == old @saved.value
 
   asked_about = @saved.value
-  settle()
+  overlays.settle()
   answer = await dialog.confirm(
     question,
     detail: detail,
@@ -186,7 +149,7 @@ fn ask(question: Str, detail: Str, yes: Str, no: Str, is_destructive: Bool = fal
     decline: no,
     is_destructive: is_destructive,
   )
-  settle()
+  overlays.settle()
   if answer { asked_about } else { none }
 }
 
@@ -226,7 +189,7 @@ action ask_if_still_shut(valve: Valve) {
     if save(:mark_still_shut(valve)) { choose_to_reopen(true) }
 
     // A wide window has the map beside the keypad, whose return flow may no longer apply.
-    if @keypad is some(:return_flow(_)) { close_keypad() }
+    if overlays.keypad is some(:return_flow(_)) { close_keypad() }
   }
 }
 

@@ -1,5 +1,6 @@
 import icons { Icon }
 import ./district { Valve }
+import ./overlays
 import ./progress { Stage, position_of }
 import ./scores
 import ./state
@@ -58,7 +59,10 @@ view Actions() {
     :shutting => <StartReopening is_next={state.suggested_valve is none}/>
     :waiting(_) => {
       <StartReopening is_next={false}/>
-      <button class="big primary" on.click={state.open_keypad(:reading(state.night.readings.size))}>
+      <button
+        class="big primary"
+        on.click={overlays.open_keypad(:reading(state.night.readings.size))}
+      >
         "Enter reading"
       </button>
     }
@@ -73,13 +77,15 @@ view Actions() {
         <button class="big" on.click={state.choose_to_reopen(false)}>"Keep testing"</button>
       }
       if state.night.due_return() is some(index) {
-        <button class="big" on.click={state.open_keypad(:return_flow(index))}>"Enter flow"</button>
+        <button class="big" on.click={overlays.open_keypad(:return_flow(index))}>
+          "Enter flow"
+        </button>
       }
       <Finish/>
     }
     :finished => {
       <button class="big" on.click={state.begin_new_test()}>"New test"</button>
-      <button class="big primary" on.click={state.show_report(state.night)}>
+      <button class="big primary" on.click={overlays.open_report(state.night)}>
         "See the report"
       </button>
     }

@@ -1,3 +1,4 @@
+import ./overlays
 import ./report
 import ./state
 import ./verdict { verdict_of }
@@ -25,7 +26,7 @@ pub view Welcome() {
 view EarlierTests() {
   <h3>"Earlier tests"</h3>
   for at, night in state.earlier.reversed() key at {
-    <button class="big earlier" on.click={state.show_report(night)}>
+    <button class="big earlier" on.click={overlays.open_report(night)}>
       <span>{verdict_of(night).headline}</span>
       <small>{report.date_of(night)}</small>
     </button>
