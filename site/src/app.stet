@@ -15,6 +15,7 @@ import ./ranking { Ranking }
 import ./readings { Readings }
 import ./report { Report }
 import ./state
+import ./taps
 import ./valves { Valves }
 import ./welcome { Welcome }
 
@@ -52,7 +53,7 @@ claim before state.save(change, asked_about) {
 }
 
 spec fn is_from_a_question(asked_about: Notebook?) -> Bool {
-  asked_about is not none and state.ask returned asked_about
+  asked_about is some(book) and state.ask returned :yes(book)
 }
 
 table Screen | label: Str {
@@ -71,7 +72,7 @@ live has_room_for_map = overlays.keypad is none and @screen == :valves
 // The map's valves are small, so one never leaves the count without a question.
 fn press_on_map(valve: Valve) {
   @screen = :valves
-  if state.shut_valves.has(valve) { state.ask_if_reopened(valve) } else { state.press_valve(valve) }
+  if state.shut_valves.has(valve) { taps.ask_if_reopened(valve) } else { taps.press_valve(valve) }
 }
 
 // A test is scrapped from Readings, and perhaps by another tab.

@@ -3,6 +3,7 @@ import ./overlays { Entry }
 import ./practice
 import ./state
 import ./tally { Reading }
+import ./taps
 import ./typing
 import ./words
 
@@ -13,7 +14,7 @@ pub view Keypad(entry: Entry) {
   var typed = ""
   live reading = typing.reading_of(@typed)
 
-  fn save() { state.save_entry(entry, @reading else return) }
+  fn save() { taps.save_entry(entry, @reading else return) }
 
   fn press_key(event: KeyEvent) {
     if event.ctrl or event.alt or event.meta { return }
@@ -72,7 +73,7 @@ pub view Keypad(entry: Entry) {
     <div class="actions">
       if entry == :reading(state.night.readings.size)
           and state.night.closures.last() is some(latest) {
-        <button class="big" on.click={state.ask_to_take_back(latest.valve)}>"Wrong valve"</button>
+        <button class="big" on.click={taps.ask_to_take_back(latest.valve)}>"Wrong valve"</button>
       }
       if entry is :return_flow(index) and state.night.due_return() == index {
         <button class="big" on.click={overlays.close_keypad()}>"Skip"</button>

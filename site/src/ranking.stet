@@ -3,6 +3,7 @@ import ./advice
 import ./scores { Score }
 import ./state
 import ./tally { Allowance, HomeUse }
+import ./taps
 import ./way_back
 import ./words { figure }
 
@@ -75,7 +76,7 @@ view Nudge(label: Str, change: HomeUse, children: view()) {
     class="big square"
     aria-label={label}
     disabled={@nudged is none}
-    on.click={state.set_allowance(@nudged else return)}
+    on.click={taps.set_allowance(@nudged else return)}
   >
     children()
   </button>

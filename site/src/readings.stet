@@ -4,6 +4,7 @@ import ./scores
 import ./staircase { Staircase }
 import ./state
 import ./tally { Reading }
+import ./taps
 import ./words
 
 pub view Readings() {
@@ -16,7 +17,7 @@ pub view Readings() {
       }
     </ol>
     if state.night.is_stepping() and state.night.closures.last() is some(latest) {
-      <button class="big" on.click={state.ask_to_take_back(latest.valve)}>
+      <button class="big" on.click={taps.ask_to_take_back(latest.valve)}>
         "Take back valve {latest.valve}"
       </button>
     }
@@ -75,7 +76,7 @@ view Scrap() {
     if @is_any_shut {
       <p class="quiet">"Reopen every valve before you scrap this test."</p>
     }
-    <button class="big" disabled={@is_any_shut} on.click={state.ask_to_scrap()}>
+    <button class="big" disabled={@is_any_shut} on.click={taps.ask_to_scrap()}>
       "Scrap this test"
     </button>
   </div>

@@ -4,6 +4,7 @@ import ./overlays
 import ./progress { Stage, position_of }
 import ./scores
 import ./state
+import ./taps
 
 pub view Valves() {
   <section class="screen">
@@ -39,7 +40,7 @@ view ValveButton(valve: Valve) {
     id="valve-{valve}"
     class="big valve {position.name}"
     aria-current={if state.suggested_valve == valve { "step" } else { "false" }}
-    on.click={state.press_valve(valve)}
+    on.click={taps.press_valve(valve)}
   >
     <span class="sr-only">"Valve "</span>
     <strong>"{valve} "</strong>
@@ -53,7 +54,7 @@ view ValveButton(valve: Valve) {
 
 view Actions() {
   match state.stage {
-    :shutting if state.shut_valves.is_empty() => <button class="big" on.click={state.finish()}>
+    :shutting if state.shut_valves.is_empty() => <button class="big" on.click={taps.finish()}>
       "Finish the test"
     </button>
     :shutting => <StartReopening is_next={state.suggested_valve is none}/>
@@ -68,7 +69,7 @@ view Actions() {
     }
     :too_soon(valve) => {
       <StartReopening is_next={false}/>
-      <button class="big primary" on.click={state.ask_to_take_back(valve)}>
+      <button class="big primary" on.click={taps.ask_to_take_back(valve)}>
         "Take back valve {valve}"
       </button>
     }
@@ -84,7 +85,7 @@ view Actions() {
       <Finish/>
     }
     :finished => {
-      <button class="big" on.click={state.begin_new_test()}>"New test"</button>
+      <button class="big" on.click={taps.begin_new_test()}>"New test"</button>
       <button class="big primary" on.click={overlays.open_report(state.night)}>
         "See the report"
       </button>
@@ -102,7 +103,7 @@ view StartReopening(is_next: Bool) {
 view Finish() {
   left = state.shut_valves.size
 
-  <button class="big primary" disabled={left > 0} on.click={state.finish()}>
+  <button class="big primary" disabled={left > 0} on.click={taps.finish()}>
     if left > 0 { "Reopen {left} to finish" } else { "Finish the test" }
   </button>
 }

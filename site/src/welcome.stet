@@ -1,6 +1,7 @@
 import ./overlays
 import ./report
 import ./state
+import ./taps
 import ./verdict { verdict_of }
 
 pub view Welcome() {
@@ -16,8 +17,8 @@ pub view Welcome() {
       "The tally tells you where to listen."
     </p>
     <div class="actions">
-      <button class="big" on.click={state.start_practice()}>"Practice run"</button>
-      <button class="big primary" on.click={state.start_test()}>"Start the test"</button>
+      <button class="big" on.click={taps.start_practice()}>"Practice run"</button>
+      <button class="big primary" on.click={taps.start_test()}>"Start the test"</button>
     </div>
     if not state.earlier.is_empty() { <EarlierTests/> }
   </section>
