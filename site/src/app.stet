@@ -69,6 +69,10 @@ live screen_lock = awake.keep_awake(not state.shut_valves.is_empty())
 // This matters only on a phone, since a wide window always shows the map.
 live has_room_for_map = overlays.keypad is none and @screen == :valves
 
+// A practice is never kept, so only the current test can be one. She can still open an earlier
+// test's report while a practice waits for its starting flow.
+live is_report_of_practice = state.practice_leak is not none and overlays.reported == state.night
+
 // The map's valves are small, so one never leaves the count without a question.
 fn press_on_map(valve: Valve) {
   @screen = :valves
@@ -112,7 +116,7 @@ view Page() {
     if overlays.reported is some(night) {
       <Report
         night={night}
-        is_practice={state.practice_leak is not none and night == state.night}
+        is_practice={@is_report_of_practice}
         on.close={overlays.close_report()}
       />
     }

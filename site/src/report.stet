@@ -12,22 +12,19 @@ import ./verdict { verdict_of }
 import ./way_back
 import ./words
 
-data Loss { place: Text, litres: Text, per_km: Text, return_loss: Text?, is_doubtful: Bool }
-pub Loss is fields.Fields
+// Each of the three tables has a type for its rows, which the copied text uses too.
+data LossRow { place: Text, litres: Text, per_km: Text, return_loss: Text?, is_doubtful: Bool }
+pub LossRow is fields.Fields
 
-data Line { valve: Text, shut: Text, reopened: Text, flow: Text }
-pub Line is fields.Fields
+data LogRow { valve: Text, shut: Text, reopened: Text, flow: Text }
+pub LogRow is fields.Fields
 
-data Return { reading: Text, out: Text, back: Text }
-pub Return is fields.Fields
+data ReturnRow { reading: Text, out: Text, back: Text }
+pub ReturnRow is fields.Fields
 
 pub view Report(night: Tally, is_practice: Bool, on.close) {
   live title = "{district.name}, {date_of(night)}"
     + if is_practice { " (only a practice)" } else { "" }
-  live columns = [
-    ("valve", "Valve"), ("shut", "Shut"), ("reopened", "Reopened"), ("flow", "m³/h"),
-  ].map(((field, label)) => data_table.column(field, label, sortable: false))
-  live table = data_table.table(lines(night), line => line.valve, @columns)
 
   <dialog.Dialog class="report" aria-label="Report" on.close={on.close()}>
     <div class="contents" tabindex="0" autofocus>
@@ -35,13 +32,7 @@ pub view Report(night: Tally, is_practice: Bool, on.close) {
       <h2>{verdict_of(night).headline}</h2>
       <p>{summary(night)}</p>
       <Losses night={night}/>
-      <data_table.Table
-        class="log"
-        table={@table}
-        label="Valve log"
-        cards={false}
-        empty="No valve was shut."
-      />
+      <ValveLog night={night}/>
       if not night.return_flows.is_empty() { <Returns night={night}/> }
     </div>
     <div class="actions">
@@ -59,7 +50,7 @@ view Losses(night: Tally) {
     data_table.column("litres", "L/h", sortable: false, numeric: true),
     data_table.column("per_km", "per km", sortable: false, numeric: true),
   ]
-  live table = data_table.table(losses(night), loss => loss.place, @columns)
+  live table = data_table.table(loss_rows(night), loss => loss.place, @columns)
 
   <data_table.Table
     class="losses"
@@ -81,13 +72,31 @@ view Losses(night: Tally) {
   </data_table.Table>
 }
 
+view ValveLog(night: Tally) {
+  live columns = [
+    data_table.column("valve", "Valve", sortable: false),
+    data_table.column("shut", "Shut", sortable: false),
+    data_table.column("reopened", "Reopened", sortable: false),
+    data_table.column("flow", "m³/h", sortable: false),
+  ]
+  live table = data_table.table(log_rows(night), row => row.valve, @columns)
+
+  <data_table.Table
+    class="log"
+    table={@table}
+    label="Valve log"
+    cards={false}
+    empty="No valve was shut."
+  />
+}
+
 view Returns(night: Tally) {
   live columns = [
     data_table.column("reading", "Return flows, m³/h", sortable: false),
     data_table.column("out", "Out", sortable: false, numeric: true),
     data_table.column("back", "Back", sortable: false, numeric: true),
   ]
-  live table = data_table.table(returns(night), flow => flow.reading, @columns)
+  live table = data_table.table(return_rows(night), flow => flow.reading, @columns)
 
   <data_table.Table class="returns" table={@table} label="Return flows" cards={false}/>
 }
@@ -104,10 +113,11 @@ action copy_report(text: Text) {
 }
 
 // A test goes by when its first valve was shut, since she may not tap "Finish" until days later.
-pub fn date_of(night: Tally) -> Text {
-  if night.closures.first() is some(first) { return locale.date_time(first.shut_at) }
-  locale.date_time(night.finished_at else return "unfinished")
+fn dated_at(night: Tally) -> Moment? {
+  if night.closures.first() is some(first) { first.shut_at } else { night.finished_at }
 }
+
+pub fn date_of(night: Tally) -> Text { locale.date_time(dated_at(night) else return "unfinished") }
 
 fn summary(night: Tally) -> Text {
   var sentences: List<Text> = [verdict_of(night).detail]
@@ -122,8 +132,8 @@ fn summary(night: Tally) -> Text {
   sentences.join(" ")
 }
 
-fn losses(night: Tally) -> List<Loss> {
-  scores.ranking(night).map(score => Loss {
+fn loss_rows(night: Tally) -> List<LossRow> {
+  scores.ranking(night).map(score => LossRow {
     place: words.place(score),
     litres: words.figure(score.loss()),
     per_km: words.figure(score.loss_per_km()),
@@ -132,11 +142,35 @@ fn losses(night: Tally) -> List<Loss> {
   })
 }
 
-fn returns(night: Tally) -> List<Return> {
-  var found = List<Return>()
+fn log_rows(night: Tally) -> List<LogRow> {
+  List.filled_by(night.closures.size, step => {
+    closure = night.closures[step]
+    LogRow {
+      valve: "{closure.valve}",
+      shut: log_time(night, closure.shut_at),
+      reopened: closure.reopened_at.map(at => log_time(night, at)) else "not yet",
+      flow: flow_after(night, step),
+    }
+  })
+}
+
+// A time goes without its date only on the report's own.
+fn log_time(night: Tally, at: Moment) -> Text {
+  is_same_day =
+    dated_at(night) is some(dated) and locale.moment_date(at) == locale.moment_date(dated)
+  if is_same_day { locale.moment_time(at) } else { locale.date_time(at) }
+}
+
+fn flow_after(night: Tally, step: Size) -> Text {
+  reading = night.readings.get(step + 1) else return "not read"
+  if scores.score_at(night, step).has_risen() { "{reading} (rose)" } else { "{reading}" }
+}
+
+fn return_rows(night: Tally) -> List<ReturnRow> {
+  var found = List<ReturnRow>()
   for index, reading in reverse night.readings {
     back = night.return_flows.get(index) else continue
-    found.push(Return {
+    found.push(ReturnRow {
       reading: words.reading_name(night, index),
       out: "{reading}",
       back: "{back}",
@@ -146,33 +180,10 @@ fn returns(night: Tally) -> List<Return> {
   found
 }
 
-fn lines(night: Tally) -> List<Line> {
-  List.filled_by(night.closures.size, step => {
-    closure = night.closures[step]
-    Line {
-      valve: "{closure.valve}",
-      shut: log_time(night, closure.shut_at),
-      reopened: closure.reopened_at.map(at => log_time(night, at)) else "not yet",
-      flow: flow_after(night, step),
-    }
-  })
-}
-
-// A time goes without its date only on the report's own, which is that of the first valve.
-fn log_time(night: Tally, at: Moment) -> Text {
-  is_same_day = locale.moment_date(at) == locale.moment_date(night.closures[0].shut_at)
-  if is_same_day { locale.moment_time(at) } else { locale.date_time(at) }
-}
-
-fn flow_after(night: Tally, step: Size) -> Text {
-  reading = night.readings.get(step + 1) else return "not read"
-  if scores.score_at(night, step).has_risen() { "{reading} (rose)" } else { "{reading}" }
-}
-
 fn as_text(title: Str, night: Tally) -> Text {
   var text = "Step test of {title}\n{verdict_of(night).headline}. {summary(night)}\n"
   text.add("\nLosses, worst first\n")
-  for loss in losses(night) {
+  for loss in loss_rows(night) {
     text.add("{loss.place}: {loss.litres} L/h, {loss.per_km} per km")
     if loss.return_loss is some(back) { text.add(". Return loss {back} L/h") }
     if loss.is_doubtful { text.add(". Doubtful") }
@@ -180,12 +191,12 @@ fn as_text(title: Str, night: Tally) -> Text {
   }
 
   text.add("\nValve log\n")
-  for line in lines(night) {
-    text.add("Valve {line.valve}: shut {line.shut}, reopened {line.reopened}, flow {line.flow}\n")
+  for row in log_rows(night) {
+    text.add("Valve {row.valve}: shut {row.shut}, reopened {row.reopened}, flow {row.flow}\n")
   }
 
   if not night.return_flows.is_empty() { text.add("\nReturn flows, m³/h\n") }
-  for flow in returns(night) {
+  for flow in return_rows(night) {
     text.add("{flow.reading}: {flow.out} out, {flow.back} back\n")
   }
 
