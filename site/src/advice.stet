@@ -114,8 +114,8 @@ fn worst_street(night: Tally) -> Score? {
     }
   }
 
-  proof the_ranking_is_in_order(night)
-  scores.ranking(night).first_where(
+  highest_row(
+    night,
     row => not row.is_the_rest() and row.loss() >= least_loss and not is_doubtful(night, row)
   )
 }
@@ -129,23 +129,26 @@ fn worst_doubtful(night: Tally) -> Score? {
     if is_doubtful(night, row) { result is some(worst) and not ranks_above(row, worst) }
   }
 
-  proof the_ranking_is_in_order(night)
-  scores.ranking(night).first_where(row => is_doubtful(night, row))
+  highest_row(night, row => is_doubtful(night, row))
 }
 
-// The first row of some kind is the highest of that kind only if any two rows are in order, and the
-// ranking's own claims compare just neighbors.
-proof fn the_ranking_is_in_order(night: Tally) {
-  spec ranked = scores.ranking(night)
-  claim every lower in 0..ranked.size {
-    every higher in 0..=lower { not ranks_above(ranked[lower], ranked[higher]) }
+fn highest_row(night: Tally, is_wanted: pure fn(Score) -> Bool) -> Score? {
+  claim if result is some(highest) { scores.ranking(night).has(highest) and is_wanted(highest) }
+  claim every row in scores.ranking(night) {
+    if is_wanted(row) { result is some(highest) and not ranks_above(row, highest) }
   }
 
+  ranked = scores.ranking(night)
+
+  // The first is the highest only if any two rows are in order, and the ranking's own claims
+  // compare just neighbors.
   prove every lower in 0..ranked.size {
     every higher in 0..=lower { not ranks_above(ranked[lower], ranked[higher]) }
   } by {
     no_row_outranks_an_earlier_one(night, lower)
   }
+
+  ranked.first_where(is_wanted)
 }
 
 proof fn no_row_outranks_an_earlier_one(night: Tally, at: Size) {

@@ -187,6 +187,8 @@ pub proof fn the_worst_is_ranked_first(night: Tally, score: Score) {
   claim if not is_at_dry_valve(score) {
     ranking(night).first() is some(worst) and worst.loss_per_km() >= score.loss_per_km()
   }
+
+  prove is_at_dry_valve(score) or ranking(night).has(score)
 }
 
 pub proof fn each_stretch_is_ranked_once(night: Tally, stretch: Stretch) {
