@@ -144,21 +144,9 @@ fn highest_row(night: Tally, is_wanted: pure fn(Score) -> Bool) -> Score? {
   // compare just neighbors.
   prove every lower in 0..ranked.size {
     every higher in 0..=lower { not ranks_above(ranked[lower], ranked[higher]) }
-  } by {
-    no_row_outranks_an_earlier_one(night, lower)
   }
 
   ranked.first_where(is_wanted)
-}
-
-proof fn no_row_outranks_an_earlier_one(night: Tally, at: Size) {
-  spec ranked = scores.ranking(night)
-
-  require at < ranked.size
-
-  claim every earlier in 0..=at { not ranks_above(ranked[at], ranked[earlier]) }
-
-  if at > 0 { no_row_outranks_an_earlier_one(night, at - 1) }
 }
 
 spec fn ranks_above(row: Score, other: Score) -> Bool {
