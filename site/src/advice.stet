@@ -116,7 +116,7 @@ fn worst_street(night: Tally) -> Score? {
 
   highest_row(
     night,
-    row => not row.is_the_rest() and row.loss() >= least_loss and not is_doubtful(night, row)
+    row => not row.is_the_rest() and row.loss() >= least_loss and not is_doubtful(night, row),
   )
 }
 
